@@ -1,4 +1,11 @@
 // Helpers that several modules' tests share.
 import ./pitch { Pitch }
+import ./scale { Scale, Step }
 
 pub fn named(name: Str) -> Pitch { Pitch.parse(name) else panic("the test misspelled a pitch") }
+
+pub fn step_of(name: Str) -> Step { Step.parse(name) else panic("the test misspelled a step") }
+
+pub fn scale_of(steps: Str) -> Scale {
+  Scale.of_steps(steps.words().map(step_of)) else panic("the test's scale doesn't rise")
+}
