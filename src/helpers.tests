@@ -1,4 +1,6 @@
 // Helpers that several modules' tests share.
+import ./fraction { Fraction }
+import ./phrase { Phrase }
 import ./pitch { Pitch }
 import ./scale { Scale, Step }
 
@@ -8,4 +10,10 @@ pub fn step_of(name: Str) -> Step { Step.parse(name) else panic("the test misspe
 
 pub fn scale_of(steps: Str) -> Scale {
   Scale.of_steps(steps.words().map(step_of)) else panic("the test's scale doesn't rise")
+}
+
+// The length of each event, in beats.
+pub fn lengths(melody: Phrase) -> Text {
+  denominator = melody.ticks_per_beat
+  melody.events.map(event => "{Fraction { numerator: event.ticks, denominator }}").join(" ")
 }

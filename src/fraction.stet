@@ -1,0 +1,46 @@
+// Exact fractions. Nested changes of speed multiply, so their terms can be of any size.
+import big { Nat }
+
+pub type Positive = Nat where not it.is_zero()
+
+// It needn't be in lowest terms, but it's printed in them.
+pub data Fraction { numerator: Nat, denominator: Positive }
+
+pub Fraction is Shown {
+  fn text(self) -> Text {
+    common = @numerator.gcd(@denominator)
+    numerator = divide_exactly(@numerator, common)
+    if common == @denominator { return "{numerator}" }
+    "{numerator}/{divide_exactly(@denominator, common)}"
+  }
+}
+
+pub fn whole(number: Size) -> Nat {
+  claim result.value() == number
+
+  Nat.from_u64(u64(number))
+}
+
+pub fn divide(dividend: Nat, divisor: Positive) -> big.NatDivision {
+  claim result.quotient.value() * divisor.value() + result.remainder.value() == dividend.value()
+  claim result.remainder.value() < divisor.value()
+
+  dividend.div_rem(divisor) else panic("a Positive isn't zero")
+}
+
+// For a divisor that's known to be a factor. It panics sooner than round.
+pub fn divide_exactly(dividend: Nat, divisor: Positive) -> Nat {
+  claim result.value() * divisor.value() == dividend.value()
+
+  division = divide(dividend, divisor)
+  if not division.remainder.is_zero() { panic("the divisor is a factor") }
+  division.quotient
+}
+
+pub fn least_common_multiple(first: Positive, second: Positive) -> Positive {
+  first.mul(divide_exactly(second, first.gcd(second)))
+}
+
+expect "{Fraction { numerator: whole(6), denominator: whole(8) }}" == "3/4"
+expect "{Fraction { numerator: whole(6), denominator: whole(3) }}" == "2"
+expect least_common_multiple(whole(4), whole(6)) == whole(12)

@@ -1,0 +1,134 @@
+// Phrases, and the ways to join, repeat and squeeze them.
+//
+// All the lengths in a phrase are fractions of a beat over one denominator, `ticks_per_beat`, so
+// they add up as whole numbers of ticks. A change of speed makes the ticks finer, and never rounds.
+import big { Nat }
+import ./fraction { Fraction, Positive, whole }
+import ./pitch { Interval }
+import ./source { Place }
+
+pub data Note { above_home: Interval, place: Place }
+
+pub type Sign =
+  | note(Note)
+  | rest
+  | hold(Place)       // Lengthens the note or rest before it, even one in another phrase.
+  | bar_check(Place)  // Takes no time, and has to fall on a bar line.
+
+pub data Event { sign: Sign, ticks: Nat }
+
+pub data Phrase { events: List<Event>, ticks_per_beat: Positive }
+
+pub spec fn total_ticks(events: [Event]) -> Int { events.sum(event => event.ticks.value()) }
+
+// The same signs in the same order, each with `factor` times the ticks.
+spec fn is_multiplied(after: [Event], before: [Event], factor: Int) -> Bool {
+  after.size == before.size and every at, event in before {
+    after[at].sign == event.sign and after[at].ticks.value() == event.ticks.value() * factor
+  }
+}
+
+fn multiplied(events: [Event], factor: Nat) -> List<Event> {
+  claim is_multiplied(result, events, factor.value())
+  claim total_ticks(result) == total_ticks(events) * factor.value()
+
+  var longer = List<Event>()
+  for at, event in events {
+    invariant is_multiplied(longer, events[..at], factor.value())
+    invariant total_ticks(longer) == total_ticks(events[..at]) * factor.value()
+
+    longer.push(Event { ..event, ticks: event.ticks.mul(factor) })
+  }
+
+  longer
+}
+
+// A sign by itself lasts for one beat.
+pub fn Phrase.single(sign: Sign) -> Phrase {
+  ticks = whole(if sign is :bar_check(_) { 0 } else { 1 })
+  Phrase { events: [Event { sign, ticks }], ticks_per_beat: whole(1) }
+}
+
+fn Phrase.ticks(self) -> Nat {
+  claim result.value() == total_ticks(@events)
+
+  var total = Nat.zero()
+  for at, event in @events {
+    invariant total.value() == total_ticks(@events[..at])
+
+    total = total.add(event.ticks)
+  }
+
+  total
+}
+
+// Counts the phrase in finer ticks. Each event is still the same fraction of a beat.
+fn Phrase.events_over(self, ticks_per_beat: Positive) -> List<Event> {
+  claim result.size == @events.size
+  claim every at, event in @events {
+    result[at].sign == event.sign
+      and result[at].ticks.value() * @ticks_per_beat.value()
+        == event.ticks.value() * ticks_per_beat.value()
+  }
+
+  multiplied(@events, fraction.divide_exactly(ticks_per_beat, @ticks_per_beat))
+}
+
+pub fn joined(phrases: [Phrase]) -> Phrase {
+  var ticks_per_beat: Positive = whole(1)
+  for phrase in phrases {
+    ticks_per_beat = fraction.least_common_multiple(ticks_per_beat, phrase.ticks_per_beat)
+  }
+
+  Phrase { events: phrases.flat_map(phrase => phrase.events_over(ticks_per_beat)), ticks_per_beat }
+}
+
+// Returns none if no list could hold that many events.
+pub fn Phrase.repeated(self, times: Size) -> Phrase? {
+  if (try @events.size.checked_mul(times)) > Size.max_items() { return none }
+  Phrase { events: @events.repeat(times), ticks_per_beat: @ticks_per_beat }
+}
+
+pub fn Phrase.at_speed(self, speed: Fraction) -> Phrase {
+  require not speed.numerator.is_zero()
+
+  // Each length, times the speed, is the length that it was.
+  claim result.events.size == @events.size
+  claim every at, event in @events {
+    result.events[at].sign == event.sign
+      and result.events[at].ticks.value() * speed.numerator.value() * @ticks_per_beat.value()
+        == event.ticks.value() * speed.denominator.value() * result.ticks_per_beat.value()
+  }
+
+  Phrase {
+    events: multiplied(@events, speed.denominator),
+    ticks_per_beat: @ticks_per_beat.mul(speed.numerator),
+  }
+}
+
+// Squeezes or stretches the phrase to last this many beats. Returns none if it takes no time.
+pub fn Phrase.fitted(self, beats: Fraction) -> Phrase? {
+  claim (result is none) == (total_ticks(@events) == 0)
+  claim if result is some(fitted) {
+    total_ticks(fitted.events) * beats.denominator.value()
+      == beats.numerator.value() * fitted.ticks_per_beat.value()
+  }
+
+  // It keeps its proportions.
+  claim if result is some(fitted) {
+    is_multiplied(fitted.events, @events, beats.numerator.value())
+  }
+
+  ticks = @ticks()
+  if ticks.is_zero() { return none }
+  Phrase {
+    events: multiplied(@events, beats.numerator),
+    ticks_per_beat: ticks.mul(beats.denominator),
+  }
+}
+
+pub fn Phrase.shift_octaves(edit self, octaves: Int) {
+  for edit event in @events {
+    if edit event.sign is :note(note) { note.above_home = note.above_home.plus_octaves(octaves) }
+  }
+}
