@@ -21,6 +21,13 @@ pub fn whole(number: Size) -> Nat {
   Nat.from_u64(u64(number))
 }
 
+pub fn subtract(larger: Nat, smaller: Nat) -> Nat {
+  proved require smaller.value() <= larger.value()
+  claim result.value() == larger.value() - smaller.value()
+
+  larger.checked_sub(smaller) else panic("the caller has proved which is larger")
+}
+
 pub fn divide(dividend: Nat, divisor: Positive) -> big.NatDivision {
   claim result.quotient.value() * divisor.value() + result.remainder.value() == dividend.value()
   claim result.remainder.value() < divisor.value()

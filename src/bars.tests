@@ -1,0 +1,35 @@
+import ./fraction { whole }
+import ./pitch { Interval }
+import ./source { Place }
+
+fn note(ticks: Size) -> Sound {
+  home = Note {
+    above_home: Interval { letters: 0, semitones: 0 },
+    place: Place { line: 1, column: 1 },
+  }
+
+  Sound { note: home, ticks: whole(ticks) }
+}
+
+// Each piece's ticks, in bars of two beats of six ticks.
+fn outline(sounds: [Sound]) -> Text {
+  split(sounds, 2, whole(6)).map(bar => bar.beats.map(outline_beat).join(", ")).join(" | ")
+}
+
+fn outline_beat(beat: Beat) -> Text {
+  beat.pieces.map(piece => "{piece.ticks}{if piece.continues { "~" } else { "" }}").join(" ")
+}
+
+test "notes that fit their beats aren't tied" {
+  expect outline([note(6), note(2), note(4)]) == "6, 2 4"
+}
+
+test "a note is tied across beats and bar lines" {
+  expect outline([note(4), note(17), note(3)]) == "4 2~, 6~ | 6~, 3 3"
+}
+
+test "a note that ends on a bar line isn't tied to the same note after it" {
+  expect outline([note(12), note(12)]) == "6~, 6 | 6~, 6"
+}
+
+test "no sounds make no bars" { expect outline([]) == "" }
