@@ -3,6 +3,8 @@ import ./fraction { Fraction }
 import ./phrase { Phrase }
 import ./pitch { Pitch }
 import ./scale { Scale, Step }
+import ./shorthand
+import ./source { Line, Mistake }
 
 pub fn named(name: Str) -> Pitch { Pitch.parse(name) else panic("the test misspelled a pitch") }
 
@@ -16,4 +18,21 @@ pub fn scale_of(steps: Str) -> Scale {
 pub fn lengths(melody: Phrase) -> Text {
   denominator = melody.ticks_per_beat
   melody.events.map(event => "{Fraction { numerator: event.ticks, denominator }}").join(" ")
+}
+
+// Reads shorthand in a scale that has no seventh step, with four beats to the bar.
+pub fn melody_of(text: Str) -> Phrase {
+  var line = Line.new(1, text)
+  shorthand.parse(edit line, shorthand.Context {
+    scale: scale_of("1 2 b3 4 5 6"),
+    beats_per_bar: 4,
+  })
+}
+
+pub fn mistake_in(action: fn() fails Mistake) -> Text {
+  action() catch mistake {
+    return "{mistake.place.line}:{mistake.place.column}: {mistake.message}"
+  }
+
+  "no mistake"
 }

@@ -1,0 +1,139 @@
+// Reads a melody in the arranger's shorthand, such as `1 [2 3] (5 - 6)@2 pallavi*2`.
+import big { Nat }
+import system
+import unicode
+import ./fraction { Fraction, Positive, whole }
+import ./phrase { Note, Phrase }
+import ./scale { Scale, Step }
+import ./source { Line, Token }
+
+// What the words of a melody refer to.
+pub data Context { scale: Scale, beats_per_bar: Size, phrases: Map<Text, Phrase> = Map() }
+
+// A bracket that hasn't been closed yet, and the items that came before it.
+type OpenGroup { bracket: Token, before: List<Phrase> }
+
+// Reads the rest of the line. It keeps its own stack, so brackets can nest to any depth.
+pub fn parse(edit line: Line, context: Context) -> Phrase {
+  var open = List<OpenGroup>(), items = List<Phrase>()
+  while not line.is_at_end() {
+    token = line.next()
+    if token.text is ")" | "]" {
+      group = open.pop() else fail token.place.mistake("this `{token.text}` closes nothing")
+      inside = phrase.joined(replace(edit items, take group.before))
+      items.push(apply_suffixes(edit line, close_group(group.bracket, inside, token), context))
+      continue
+    }
+
+    // Other notations write an octave as `5,` or `-5`, which mustn't be taken for a hold.
+    if not token.follows_space and not items.is_empty() { fail token.unexpected("a space") }
+
+    if token.text is "(" | "[" {
+      open.push(OpenGroup { bracket: token, before: replace(edit items, []) })
+    } else if token.text == "|" {
+      items.push(Phrase.single(:bar_check(token.place)))
+    } else {
+      items.push(apply_suffixes(edit line, parse_item(token, context), context))
+    }
+  }
+
+  if open.last() is some(group) {
+    fail group.bracket.place.mistake("this `{group.bracket.text}` isn't closed on its line")
+  }
+
+  phrase.joined(items)
+}
+
+fn parse_item(token: Token, context: Context) -> Phrase {
+  if token.text == "0" { return Phrase.single(:rest) }
+  if token.text is "-" | "," { return Phrase.single(:hold(token.place)) }
+
+  if Step.parse(token.text) is some(step) {
+    above_home = context.scale.above_home(step) else {
+      advice = "to play it anyway, give it an accidental, as in `n{step.number}`"
+      fail token.place.mistake("the scale has no step {step.number}; {advice}")
+    }
+
+    return Phrase.single(:note(Note { above_home, place: token.place }))
+  }
+
+  if not is_phrase_name(token.text) {
+    fail token.unexpected("a step from 1 to 7, a rest, a hold or a phrase")
+  }
+
+  context.phrases.get(token.text)
+    else fail token.place.mistake("no phrase named `{token.text}` is defined above this line")
+}
+
+pub fn is_phrase_name(word: Str) -> Bool {
+  if word is "bar" | "bars" or Step.parse(word) is not none { return false }
+  word.chars.first() is some(first) and unicode.is_letter(first)
+}
+
+fn close_group(opening: Token, take inside: Phrase, closing: Token) -> Phrase {
+  expected = if opening.text == "(" { ")" } else { "]" }
+  if closing.text != expected { fail closing.unexpected("`{expected}`") }
+  if opening.text == "(" { return inside }
+  fit(inside, Fraction { numerator: whole(1), denominator: whole(1) }, opening)
+}
+
+fn fit(item: Phrase, beats: Fraction, asked_by: Token) -> Phrase {
+  item.fitted(beats) else fail asked_by.place.mistake("there's no note or rest here to squeeze")
+}
+
+// Suffixes apply from left to right, each to all that's before it.
+fn apply_suffixes(edit line: Line, take item: Phrase, context: Context) -> Phrase {
+  loop {
+    suffix = line.peek()
+    if suffix.follows_space { return item }
+
+    if line.eat("'") {
+      item.shift_octaves(1)
+    } else if line.eat("_") {
+      item.shift_octaves(-1)
+    } else if line.eat("*") {
+      item = item.repeated(parse_count(edit line))
+        else fail suffix.place.mistake("that's more notes than memory can hold")
+    } else if line.eat("@") {
+      item = item.at_speed(parse_fraction(edit line))
+    } else if line.eat(":") {
+      item = fit(item, parse_beats(edit line, context), suffix)
+    } else {
+      return item
+    }
+  }
+}
+
+// Reads `3`, `3/2` or `16 bars`.
+fn parse_beats(edit line: Line, context: Context) -> Fraction {
+  amount = parse_fraction(edit line)
+  if not line.eat("bars") and not line.eat("bar") { return amount }
+  Fraction { ..amount, numerator: amount.numerator.mul(whole(context.beats_per_bar)) }
+}
+
+fn parse_fraction(edit line: Line) -> Fraction {
+  numerator = parse_positive(edit line)
+  Fraction {
+    numerator,
+    denominator: if line.eat("/") { parse_positive(edit line) } else { whole(1) },
+  }
+}
+
+fn parse_positive(edit line: Line) -> Positive {
+  token = line.next()
+  if Nat.parse_decimal(token.text, system.no_limit) is some(number) and not number.is_zero() {
+    return number
+  }
+
+  fail token.unexpected("a whole number above 0")
+}
+
+// Reads a number of things that will each take memory.
+pub fn parse_count(edit line: Line) -> Size {
+  place = line.place()
+  if parse_positive(edit line).to_u64() is some(count) and count <= Size.max_items() {
+    return Int(count)
+  }
+
+  fail place.mistake("that's more than memory can hold")
+}
