@@ -15,7 +15,7 @@ pub type Sign =
   | hold(Place)       // Lengthens the note or rest before it, even one in another phrase.
   | bar_check(Place)  // Takes no time, and has to fall on a bar line.
 
-pub data Event { sign: Sign, ticks: Nat }
+pub data Event { sign: Sign, ticks: Nat } where ticks.is_zero() == (sign is :bar_check(_))
 
 pub data Phrase { events: List<Event>, ticks_per_beat: Positive }
 
@@ -28,7 +28,7 @@ spec fn is_multiplied(after: [Event], before: [Event], factor: Int) -> Bool {
   }
 }
 
-fn multiplied(events: [Event], factor: Nat) -> List<Event> {
+fn multiplied(events: [Event], factor: Positive) -> List<Event> {
   claim is_multiplied(result, events, factor.value())
   claim total_ticks(result) == total_ticks(events) * factor.value()
 
@@ -84,7 +84,7 @@ pub fn joined(phrases: [Phrase]) -> Phrase {
 }
 
 // Returns none if no list could hold that many events.
-pub fn Phrase.repeated(self, times: Size) -> Phrase? {
+pub fn Phrase.repeated(take self, times: Size) -> Phrase? {
   if (try @events.size.checked_mul(times)) > Size.max_items() { return none }
   Phrase { events: @events.repeat(times), ticks_per_beat: @ticks_per_beat }
 }
@@ -108,6 +108,7 @@ pub fn Phrase.at_speed(self, speed: Fraction) -> Phrase {
 
 // Squeezes or stretches the phrase to last this many beats. Returns none if it takes no time.
 pub fn Phrase.fitted(self, beats: Fraction) -> Phrase? {
+  require not beats.numerator.is_zero()
   claim (result is none) == (total_ticks(@events) == 0)
   claim if result is some(fitted) {
     total_ticks(fitted.events) * beats.denominator.value()

@@ -1,0 +1,46 @@
+// The beat cycle, which is one bar, and positions in it.
+import big { Nat }
+import ./fraction { Fraction, Positive, whole }
+
+pub type BeatCount = Size where it > 0
+
+// The beats in each group of the cycle, such as 4+2+2 for Adi tala.
+pub data Cycle { groups: List<BeatCount> } where not groups.is_empty()
+
+pub Cycle is Shown {
+  fn text(self) -> Text {
+    beats = @beats().with_noun("beat", "beats")
+    if @groups.size == 1 { return beats }
+    "{beats} ({@groups.map(group => "{group}").join("+")})"
+  }
+}
+
+pub fn Cycle.beats(self) -> BeatCount { @groups.sum() }
+
+// The whole bars, then the whole beats, and then the part of a beat that have gone by.
+pub data Position { bars: Nat, beats: Nat, within_beat: Fraction }
+
+pub fn Cycle.position(self, ticks: Nat, ticks_per_beat: Positive) -> Position {
+  beats = fraction.divide(ticks, ticks_per_beat)
+  bars = fraction.divide(beats.quotient, whole(@beats()))
+  Position {
+    bars: bars.quotient,
+    beats: bars.remainder,
+    within_beat: Fraction { numerator: beats.remainder, denominator: ticks_per_beat },
+  }
+}
+
+pub fn Position.is_on_bar_line(self) -> Bool {
+  @beats.is_zero() and @within_beat.numerator.is_zero()
+}
+
+pub Position is Shown {
+  fn text(self) -> Text {
+    beat = "bar {@bars.add(whole(1))}, beat {@beats.add(whole(1))}"
+    if @within_beat.numerator.is_zero() { beat } else { "{beat} + {@within_beat}" }
+  }
+}
+
+expect "{Cycle { groups: [4, 2, 2] }}" == "8 beats (4+2+2)"
+expect "{Cycle { groups: [3, 4] }.position(whole(0), whole(6))}" == "bar 1, beat 1"
+expect "{Cycle { groups: [3, 4] }.position(whole(58), whole(6))}" == "bar 2, beat 3 + 2/3"

@@ -1,0 +1,117 @@
+// Lays a player's melody out in time, as the notes and silences that are heard.
+import big { Nat }
+import ./bars { Heard, Sound, intended, total_ticks }
+import ./cycle { Cycle }
+import ./fraction { Positive, whole }
+import ./phrase { Event, Note, Phrase }
+
+pub type Timeline {
+  pub readonly sounds: List<Sound>,
+  pub readonly ticks: Nat,
+  pub readonly ticks_per_beat: Positive,
+}
+  claim @ticks.value() == total_ticks(@sounds)
+
+// What some events mean. A hold lengthens the sound before it, and rests in a row are one silence.
+pub spec fn meaning(events: [Event]) -> [Heard] {
+  event = events.last() else return []
+  before = meaning(events[..events.size - 1])
+  match event.sign {
+    :note(note) => before + [Heard { note, ticks: event.ticks.value(), continues: false }]
+    :rest => with_silence(before, event.ticks.value())
+    :hold(_) => lengthened(before, event.ticks.value())
+    :bar_check(_) => before
+  }
+}
+
+spec fn lengthened(sounds: [Heard], ticks: Int) -> [Heard] {
+  last = sounds.last() else return []
+  sounds[..sounds.size - 1] + [Heard { ..last, ticks: last.ticks + ticks }]
+}
+
+pub spec fn with_silence(sounds: [Heard], ticks: Int) -> [Heard] {
+  if ticks == 0 { return sounds }
+  if sounds.last() is some(last) and last.note is none { return lengthened(sounds, ticks) }
+  sounds + [Heard { note: none, ticks, continues: false }]
+}
+
+pub fn Timeline.new(melody: Phrase, cycle: Cycle) -> Timeline {
+  claim if succeeds {
+    intended(result.sounds) == meaning(melody.events)
+      and result.ticks.value() == phrase.total_ticks(melody.events)
+      and result.ticks_per_beat == melody.ticks_per_beat
+  }
+
+  var timeline = Timeline { sounds: [], ticks: Nat.zero(), ticks_per_beat: melody.ticks_per_beat }
+  for at, event in melody.events {
+    invariant intended(timeline.sounds) == meaning(melody.events[..at])
+    invariant timeline.ticks.value() == phrase.total_ticks(melody.events[..at])
+    invariant timeline.ticks_per_beat == melody.ticks_per_beat
+
+    match event.sign {
+      :note(note) => timeline.add(note, event.ticks)
+      :rest => timeline.add_silence(event.ticks)
+      :hold(place) => {
+        if timeline.sounds.is_empty() {
+          fail place.mistake("there's no note or rest before this hold")
+        }
+
+        timeline.lengthen(event.ticks)
+      }
+      :bar_check(place) => {
+        position = cycle.position(timeline.ticks, timeline.ticks_per_beat)
+        if not position.is_on_bar_line() {
+          fail place.mistake("this `|` falls at {position}, and not on a bar line")
+        }
+      }
+    }
+  }
+
+  timeline
+}
+
+fn Timeline.add(edit self, note: Note?, ticks: Positive) {
+  claim intended(@sounds)
+    == intended(old @sounds) + [Heard { note, ticks: ticks.value(), continues: false }]
+
+  @sounds.push(Sound { note, ticks })
+  @ticks = @ticks.add(ticks)
+}
+
+fn Timeline.lengthen(edit self, ticks: Nat) {
+  require not @sounds.is_empty()
+  claim intended(@sounds) == lengthened(intended(old @sounds), ticks.value())
+
+  edit last = @sounds[@sounds.size - 1]
+  last.ticks = last.ticks.add(ticks)
+  @ticks = @ticks.add(ticks)
+}
+
+fn Timeline.add_silence(edit self, ticks: Nat) {
+  claim intended(@sounds) == with_silence(intended(old @sounds), ticks.value())
+
+  if ticks.is_zero() { return }
+  if @sounds.last() is some(last) and last.note is none {
+    @lengthen(ticks)
+  } else {
+    @add(none, ticks)
+  }
+}
+
+// Counts a bar that's only begun.
+pub fn Timeline.bar_count(self, cycle: Cycle) -> Nat {
+  end = cycle.position(@ticks, @ticks_per_beat)
+  if end.is_on_bar_line() { end.bars } else { end.bars.add(whole(1)) }
+}
+
+// Adds silence until the timeline lasts this many beats.
+pub fn Timeline.fill_to(edit self, beats: Nat) {
+  claim @ticks.value() == beats.value() * @ticks_per_beat.value()
+  claim @ticks.value() >= (old @ticks).value()
+  claim intended(@sounds)
+    == with_silence(intended(old @sounds), @ticks.value() - (old @ticks).value())
+
+  silence =
+    beats.mul(@ticks_per_beat).checked_sub(@ticks) else panic("no part is longer than the score")
+  @add_silence(silence)
+}
