@@ -1,0 +1,63 @@
+// Instruments, and what their players have to read to sound the arranger's pitches.
+import ./pitch { Interval, Pitch, piano_key }
+import ./scale { Scale }
+
+// Both ends are inside it.
+pub data Range { lowest: Pitch, highest: Pitch }
+
+pub Range is Shown {
+  fn text(self) -> Text { "{@lowest} to {@highest}" }
+}
+
+// One example fixes a transposition: a clarinet in Bb reads C4, and sounds Bb3.
+pub data Transposition { written: Pitch, sounds: Pitch }
+
+const middle_c = Pitch { letter: :c, sharps: 0, octave: 4 }
+
+pub const concert_pitch = Transposition { written: middle_c, sounds: middle_c }
+
+// The piano key that's heard when the player reads this pitch.
+pub spec fn Transposition.key_heard(self, written: Pitch) -> Int {
+  piano_key(@sounds) + (piano_key(written) - piano_key(@written))
+}
+
+pub fn Transposition.to_sounding(self, written: Pitch) -> Pitch {
+  claim piano_key(result) == @key_heard(written)
+
+  written.raised_by(@written.interval_to(@sounds))
+}
+
+// The home note as the player reads it. A part that changes key is spelled whichever way gives the
+// scale the fewest accidentals, so that nobody is handed G# major in place of Ab major.
+pub fn Transposition.written_home(self, home: Pitch, scale: Scale) -> Pitch {
+  claim @key_heard(result) == piano_key(home)
+
+  exact = home.raised_by(@sounds.interval_to(@written))
+  if exact.letter == home.letter and exact.sharps == home.sharps { return exact }
+
+  toward_fewer = if exact.sharps < 0 { -1 } else { 1 }
+  respelled = exact.raised_by(Interval { letters: toward_fewer, semitones: 0 })
+  if accidental_count(respelled, scale) < accidental_count(exact, scale) {
+    respelled
+  } else {
+    exact
+  }
+}
+
+fn accidental_count(home: Pitch, scale: Scale) -> Int {
+  scale.intervals.sum(interval => home.raised_by(interval).sharps.abs())
+}
+
+pub type Side = below | above
+
+// Returns none for a pitch that's in the range.
+pub fn Range.side_of(self, pitch: Pitch) -> Side? {
+  claim (result == :below) == (piano_key(pitch) < piano_key(@lowest))
+  claim (result is none) == (piano_key(@lowest) <= piano_key(pitch) <= piano_key(@highest))
+
+  if pitch.is_below(@lowest) { return :below }
+  if @highest.is_below(pitch) { :above } else { none }
+}
+
+// The range is at sounding pitch.
+pub data Instrument { transposition: Transposition, range: Range }

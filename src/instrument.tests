@@ -1,0 +1,39 @@
+import ./helpers { named, scale_of }
+
+// The home note that's written for an instrument whose C4 sounds as this pitch.
+fn home_for(c4_sounds: Str, home: Str, steps: Str = "1 2 3 4 5 6 7") -> Text {
+  transposition = Transposition { written: named("C4"), sounds: named(c4_sounds) }
+  "{transposition.written_home(named(home), scale_of(steps))}"
+}
+
+test "the usual instruments read what the orchestration books say" {
+  expect home_for("C4", "Eb4") == "Eb4"  // Flute
+  expect home_for("C5", "Eb5") == "Eb4"  // Piccolo
+  expect home_for("Bb3", "Eb4") == "F4"  // Clarinet in Bb
+  expect home_for("A3", "E4") == "G4"    // Clarinet in A
+  expect home_for("F3", "Eb4") == "Bb4"  // Horn
+  expect home_for("Eb3", "Eb4") == "C5"  // Alto saxophone
+  expect home_for("Bb2", "Eb3") == "F4"  // Tenor saxophone
+  expect home_for("C3", "E2") == "E3"    // Guitar
+}
+
+test "a transposed key is respelled if that saves accidentals" {
+  expect home_for("Bb3", "F#4") == "Ab4"
+  expect home_for("Eb3", "D#3") == "C4"
+  expect home_for("A3", "Ab3") == "B3"
+  expect home_for("Bb3", "F#4", "1 2 b3 4 5 b6 b7") == "G#4"
+}
+
+test "a tie keeps the exact spelling" { expect home_for("Bb3", "E4") == "F#4" }
+
+test "a part that stays in the arranger's key keeps his spelling" {
+  expect home_for("C4", "G#3") == "G#3"
+  expect home_for("C3", "G#3") == "G#4"
+}
+
+test "a range has both its ends, however they're spelled" {
+  flute = Range { lowest: named("C4"), highest: named("C7") }
+  expect flute.side_of(named(each("C4", "B#3", "C7", "Dbb7"))) is none
+  expect flute.side_of(named("Cb4")) == :below
+  expect flute.side_of(named("C#7")) == :above
+}
