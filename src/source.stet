@@ -67,6 +67,29 @@ pub fn Line.eat(edit self, text: Str) -> Bool {
   true
 }
 
+pub fn Line.expect_token(edit self, text: Str) {
+  if not @eat(text) { fail @peek().unexpected("`{text}`") }
+}
+
+pub fn Line.expect_end(self) {
+  if not @is_at_end() { fail @peek().unexpected("the end of the line") }
+}
+
+// Consumes the rest of the line as free text that's safe to print, with one space between its
+// words.
+pub fn Line.rest(edit self, expected: Str) -> Text {
+  if @is_at_end() { fail @peek().unexpected(expected) }
+
+  spaced = text_of(@chars[@at..])
+  text = unicode.words(spaced).join(" ")
+  if text.chars.any(char => char.is_unsafe_to_print()) {
+    fail @place().mistake("{expected} can't have a control character")
+  }
+
+  @at = @chars.size
+  text
+}
+
 fn text_of(chars: [Char]) -> Text {
   var text = ""
   for char in chars { text.push_char(char) }

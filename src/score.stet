@@ -1,0 +1,205 @@
+// Reads a score: its settings, and then its phrases and players, with one statement on each line.
+import unicode
+import ./cycle { BeatCount, Cycle }
+import ./instrument { Instrument, Range, Transposition }
+import ./phrase { Phrase }
+import ./pitch { Pitch }
+import ./scale { Scale, Step }
+import ./shorthand { Context }
+import ./source { Line, Mistake, Place, Token }
+
+// What all the parts share.
+pub data Settings { title: Text?, home: Pitch, scale: Scale, cycle: Cycle }
+
+pub data Player { name: Text, instrument: Instrument, melody: Phrase }
+
+pub data Score { settings: Settings, players: List<Player> }
+
+pub fn parse(text: Str) -> Score {
+  var lines = Deque<Line>()
+  for index, content in text.lines() {
+    line = Line.new(index + 1, content)
+    if not line.is_at_end() { lines.push_back(line) }
+  }
+
+  end = lines.last()?.place() else Place { line: 1, column: 1 }
+  settings = parse_settings(edit lines, end)
+  players = parse_players(edit lines, settings)
+  if players.is_empty() { fail end.mistake("the score has no `player`") }
+  Score { settings, players }
+}
+
+fn parse_settings(edit lines: Deque<Line>, end: Place) -> Settings {
+  var title: Text? = none, home: Pitch? = none, scale: Scale? = none, cycle: Cycle? = none
+  while lines.first() is some(first) and not ends_settings(first.peek()) {
+    var line = lines.pop_front() else panic("there's a first line")
+    keyword = line.next()
+    match keyword.text {
+      "title" => set_once(edit title, line.rest("a title"), keyword)
+      "home" => set_once(edit home, parse_pitch(edit line), keyword)
+      "scale" => set_once(edit scale, parse_scale(edit line), keyword)
+      "cycle" => set_once(edit cycle, parse_cycle(edit line), keyword)
+      else => fail keyword.unexpected("`title`, `home`, `scale`, `cycle`, `phrase` or `player`")
+    }
+
+    line.expect_end()
+  }
+
+  place = lines.first()?.place() else end
+  Settings {
+    title,
+    home: home else fail place.mistake("the score has to begin with a home note, as in `home D4`"),
+    scale: scale
+      else fail place.mistake("the score has to begin with a scale, as in `scale 1 2 3 5 6`"),
+    cycle: cycle
+      else fail place.mistake("the score has to begin with a cycle, as in `cycle 4+2+2`"),
+  }
+}
+
+fn ends_settings(keyword: Token) -> Bool {
+  keyword.text is "phrase" | "player" | "written" | "range" | "play"
+}
+
+fn set_once<T>(edit setting: T?, take value: T, keyword: Token) {
+  if setting is not none {
+    fail keyword.place.mistake("`{keyword.text}` is given twice")
+  }
+
+  setting = value
+}
+
+fn parse_pitch(edit line: Line) -> Pitch {
+  token = line.next()
+  Pitch.parse(token.text) else fail token.unexpected("a pitch such as `C4`, `F#3` or `Bb2`")
+}
+
+fn parse_scale(edit line: Line) -> Scale {
+  place = line.place()
+  var steps = List<Step>()
+  while not line.is_at_end() {
+    token = line.next()
+    steps.push(
+      Step.parse(token.text) else fail token.unexpected("a step such as `2`, `b3` or `#4`")
+    )
+  }
+
+  Scale.of_steps(steps) else fail place.mistake("expected steps in rising order, each at most once")
+}
+
+fn parse_cycle(edit line: Line) -> Cycle {
+  place = line.place()
+  var groups = List<BeatCount>(), beats = 0
+  loop {
+    group = shorthand.parse_count(edit line)
+    beats += group
+    if beats > Size.max_items() { fail place.mistake("that's more than memory can hold") }
+    groups.push(group)
+    if not line.eat("+") { return Cycle { groups } }
+  }
+}
+
+// A player whose lines are still being read.
+type Draft {
+  name: Text,
+  place: Place,
+  transposition: Transposition? = none,
+  range: DeclaredRange? = none,
+  passages: List<Phrase> = [],
+}
+
+type DeclaredRange = sounding(Range) | written(Range)
+
+fn parse_players(edit lines: Deque<Line>, settings: Settings) -> List<Player> {
+  var context = Context { scale: settings.scale, beats_per_bar: settings.cycle.beats() }
+  var drafts = List<Draft>()
+  loop {
+    var line = lines.pop_front() else break
+    keyword = line.next()
+    match keyword.text {
+      "phrase" => define_phrase(edit line, edit context)
+      "player" => drafts.push(begin_player(edit line, drafts))
+      "written" => set_once(
+        edit current(edit drafts, keyword).transposition,
+        parse_transposition(edit line),
+        keyword,
+      )
+      "range" => set_once(edit current(edit drafts, keyword).range, parse_range(edit line), keyword)
+      "play" => current(edit drafts, keyword).passages.push(shorthand.parse(edit line, context))
+      "title" | "home" | "scale" | "cycle" => {
+        fail keyword.place.mistake("`{keyword.text}` has to come before the phrases and players")
+      }
+      else => fail keyword.unexpected("`phrase`, `player`, `written`, `range` or `play`")
+    }
+
+    line.expect_end()
+  }
+
+  drafts.map(draft => draft.finish())
+}
+
+// The player that this keyword's line is about.
+fn current(drafts: [Draft], keyword: Token) -> edit Draft fails Mistake {
+  if drafts.is_empty() {
+    fail keyword.place.mistake("`{keyword.text}` needs a `player` above it")
+  }
+
+  drafts[drafts.size - 1]
+}
+
+fn define_phrase(edit line: Line, edit context: Context) {
+  name = line.next()
+  if not shorthand.is_phrase_name(name.text) {
+    fail name.unexpected("a name that starts with a letter, and isn't a step, `bar` or `bars`")
+  }
+
+  if context.phrases.has(name.text) {
+    fail name.place.mistake("there's already a phrase named `{name.text}`")
+  }
+
+  line.expect_token("=")
+  context.phrases[name.text] = shorthand.parse(edit line, context)
+}
+
+fn begin_player(edit line: Line, others: [Draft]) -> Draft {
+  place = line.place()
+  name = line.rest("the player's name")
+  key = unicode.name_key(name)
+  if others.first_where(other => unicode.name_key(other.name) == key) is some(twin) {
+    fail place.mistake("there's already a player named {twin.name}")
+  }
+
+  Draft { name, place }
+}
+
+fn parse_transposition(edit line: Line) -> Transposition {
+  written = parse_pitch(edit line)
+  line.expect_token("sounds")
+  Transposition { written, sounds: parse_pitch(edit line) }
+}
+
+fn parse_range(edit line: Line) -> DeclaredRange {
+  place = line.place()
+  lowest = parse_pitch(edit line)
+  line.expect_token("to")
+  range = Range { lowest, highest: parse_pitch(edit line) }
+  if range.highest.is_below(lowest) { fail place.mistake("a range gives its lowest note first") }
+  if line.eat("written") { :written(range) } else { :sounding(range) }
+}
+
+fn Draft.finish(self) -> Player {
+  transposition = @transposition else instrument.concert_pitch
+  declared = @range else fail @place.mistake("{@name} needs a range, as in `range C4 to C7`")
+  range = match declared {
+    :sounding(sounding) => sounding
+    :written(written) => Range {
+      lowest: transposition.to_sounding(written.lowest),
+      highest: transposition.to_sounding(written.highest),
+    }
+  }
+
+  Player {
+    name: @name,
+    instrument: Instrument { transposition, range },
+    melody: phrase.joined(@passages),
+  }
+}

@@ -1,0 +1,77 @@
+import ./helpers { lengths, mistake_in, named, scale_of }
+
+const opening = "home D4\nscale 1 2 3 5 6\ncycle 3+2+2\n"
+
+fn mistake(text: Str) -> Text {
+  mistake_in(() => { _ = parse(text) })
+}
+
+test "settings come in any order, among comments and blank lines" {
+  text = "\u{feff}// Reel 2\r\ncycle 3 + 4\r\n\r\ntitle மழை,  cue 4 // draft\r\nscale 1 b3 5\r\nhome F#3\r\n"
+  settings = parse(text + "player Flute\nrange C4 to C7").settings
+  expect settings == Settings {
+    title: "மழை, cue 4",
+    home: named("F#3"),
+    scale: scale_of("1 b3 5"),
+    cycle: Cycle { groups: [3, 4] },
+  }
+}
+
+test "a player's lines are joined, and can use the phrases above them" {
+  text = """
+    phrase turn = 2 3
+    player Violin 1
+      range G3 to E7
+      play [turn] 0:1 bar
+    phrase twice = turn*2
+      play twice:3
+    player Violin 2
+      range G3 to E7
+    """
+  players = parse(opening + text).players
+  expect players.map(player => player.name) == ["Violin 1", "Violin 2"]
+  expect players.map(player => lengths(player.melody)) == ["1/2 1/2 7 3/4 3/4 3/4 3/4", ""]
+}
+
+test "a range is kept as it sounds, however it's declared" {
+  range = each("range E3 to C7 written", "range D3 to Bb6")
+  lines = each("{range}\nwritten C4 sounds Bb3", "written C4 sounds Bb3\n{range}")
+  expect "{parse("{opening}player Clarinet\n{lines}").players[0].instrument.range}" == "D3 to Bb6"
+}
+
+test "each setting is given once, at the top" {
+  expect mistake("") == "1:1: the score has to begin with a home note, as in `home D4`"
+  expect mistake("home C4\nplayer A")
+    == "2:1: the score has to begin with a scale, as in `scale 1 2 3 5 6`"
+  expect mistake("home C4\nscale 1")
+    == "2:1: the score has to begin with a cycle, as in `cycle 4+2+2`"
+  expect mistake("{opening}home C4") == "4:1: `home` is given twice"
+  expect mistake("{opening}player A\nhome C4")
+    == "5:1: `home` has to come before the phrases and players"
+}
+
+test "mistakes in a setting" {
+  expect mistake("home D") == "1:6: expected a pitch such as `C4`, `F#3` or `Bb2`, but found `D`"
+  expect mistake("scale 1 3 2") == "1:7: expected steps in rising order, each at most once"
+  expect mistake("cycle 4+0") == "1:9: expected a whole number above 0, but found `0`"
+  expect mistake("cycle 6/8") == "1:8: expected the end of the line, but found `/`"
+  expect mistake("title a\u{1b}[2J") == "1:7: a title can't have a control character"
+}
+
+test "mistakes in a phrase" {
+  expect mistake("{opening}phrase a = 1 a")
+    == "4:14: no phrase named `a` is defined above this line"
+  expect mistake("{opening}phrase a = 1\nphrase a = 2") == "5:8: there's already a phrase named `a`"
+  expect mistake("{opening}phrase a 1") == "4:10: expected `=`, but found `1`"
+  expect mistake("{opening}phrase b2 = 1")
+    == "4:8: expected a name that starts with a letter, and isn't a step, `bar` or `bars`, but found `b2`"
+}
+
+test "mistakes in a player" {
+  expect mistake(opening) == "3:1: the score has no `player`"
+  expect mistake("{opening}play 1") == "4:1: `play` needs a `player` above it"
+  expect mistake("{opening}player Oboe") == "4:8: Oboe needs a range, as in `range C4 to C7`"
+  expect mistake("{opening}player Oboe\nrange C5 to C4")
+    == "5:7: a range gives its lowest note first"
+  expect mistake("{opening}player Oboe\nplayer OBOE") == "5:8: there's already a player named Oboe"
+}
