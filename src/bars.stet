@@ -107,6 +107,7 @@ proof fn hear_one_more(pieces: [Piece], piece: Piece, done: [Sound], sound: Soun
 fn gather_into_bars(take beats: List<Beat>, beats_per_bar: Size) -> List<Bar> {
   proved require beats_per_bar > 0 and beats.size % beats_per_bar == 0
   claim every bar in result { bar.beats.size == beats_per_bar }
+  claim result.size * beats_per_bar == (old beats).size
   claim identical(beats_in(result), old beats)
 
   var bars = List<Bar>(), open = List<Beat>()
@@ -128,6 +129,7 @@ pub fn split(sounds: [Sound], beats_per_bar: Size, ticks_per_beat: Positive) -> 
   require beats_per_bar > 0
   proved require total_ticks(sounds) % (beats_per_bar * ticks_per_beat.value()) == 0
   claim every bar in result { is_full(bar, beats_per_bar, ticks_per_beat.value()) }
+  claim result.size * beats_per_bar * ticks_per_beat.value() == total_ticks(sounds)
   claim heard(pieces_in(beats_in(result))) == intended(sounds)
 
   proof whole_bars_are_whole_beats(total_ticks(sounds), beats_per_bar, ticks_per_beat.value())

@@ -35,12 +35,14 @@ pub spec fn with_silence(sounds: [Heard], ticks: Int) -> [Heard] {
   sounds + [Heard { note: none, ticks, continues: false }]
 }
 
+pub spec fn Timeline.lays_out(self, melody: Phrase) -> Bool {
+  intended(@sounds) == meaning(melody.events)
+    and @ticks.value() == phrase.total_ticks(melody.events)
+    and @ticks_per_beat == melody.ticks_per_beat
+}
+
 pub fn Timeline.new(melody: Phrase, cycle: Cycle) -> Timeline {
-  claim if succeeds {
-    intended(result.sounds) == meaning(melody.events)
-      and result.ticks.value() == phrase.total_ticks(melody.events)
-      and result.ticks_per_beat == melody.ticks_per_beat
-  }
+  claim if succeeds { result.lays_out(melody) }
 
   var timeline = Timeline { sounds: [], ticks: Nat.zero(), ticks_per_beat: melody.ticks_per_beat }
   for at, event in melody.events {

@@ -1,0 +1,96 @@
+// Turns a score into a barred part for each player.
+import big { Nat }
+import ./bars { Bar, beats_in, heard, pieces_in }
+import ./fraction { Positive, whole }
+import ./instrument { Instrument }
+import ./phrase { Note }
+import ./pitch { Pitch, piano_key }
+import ./score { Player, Score, Settings }
+import ./timeline { Timeline, meaning, with_silence }
+
+pub type Part {
+  pub readonly name: Text,
+  pub readonly settings: Settings,
+  pub readonly instrument: Instrument,
+  pub readonly written_home: Pitch,
+  pub readonly bars: List<Bar>,
+  pub readonly ticks_per_beat: Positive,
+}
+  claim @instrument.transposition.key_heard(@written_home) == piano_key(@settings.home)
+  claim every bar in @bars {
+    bars.is_full(bar, @settings.cycle.groups.sum(), @ticks_per_beat.value())
+  }
+
+// The pitch that the player reads.
+pub fn Part.written(self, note: Note) -> Pitch {
+  claim @instrument.transposition.key_heard(result)
+    == piano_key(@settings.home) + note.above_home.semitones
+
+  @written_home.raised_by(note.above_home)
+}
+
+// With its ties added up, the part is this player's melody, and then silence to its last bar line.
+spec fn Part.is_faithful_to(self, player: Player, settings: Settings) -> Bool {
+  ticks = @bars.size * settings.cycle.groups.sum() * @ticks_per_beat.value()
+  silence = ticks - phrase.total_ticks(player.melody.events)
+  @name == player.name
+    and @instrument == player.instrument
+    and @settings == settings
+    and @ticks_per_beat == player.melody.ticks_per_beat
+    and silence >= 0
+    and heard(pieces_in(beats_in(@bars))) == with_silence(meaning(player.melody.events), silence)
+}
+
+pub fn arrange(score: Score) -> List<Part> {
+  claim if succeeds {
+    result.size == score.players.size and every at, player in score.players {
+      result[at].is_faithful_to(player, score.settings)
+        and result[at].bars.size == result[0].bars.size
+    }
+  }
+
+  var timelines = List<Timeline>(), bar_count = Nat.zero()
+  for at, player in score.players {
+    invariant timelines.size == at
+      and every done in 0..at { timelines[done].lays_out(score.players[done].melody) }
+
+    timeline = Timeline.new(player.melody, score.settings.cycle) catch mistake {
+      fail mistake.place.mistake("{player.name}: {mistake.message}")
+    }
+
+    needed = timeline.bar_count(score.settings.cycle)
+    if needed.compare(bar_count) > 0 { bar_count = needed }
+    timelines.push(timeline)
+  }
+
+  var parts = List<Part>()
+  for at, player in score.players {
+    invariant parts.size == at and every done in 0..at {
+      parts[done].is_faithful_to(score.players[done], score.settings)
+        and parts[done].bars.size == bar_count.value()
+    }
+
+    parts.push(Part.new(player, score.settings, timelines[at], bar_count))
+  }
+
+  parts
+}
+
+fn Part.new(player: Player, settings: Settings, take timeline: Timeline, bar_count: Nat) -> Part {
+  proved require timeline.lays_out(player.melody)
+  claim result.bars.size == bar_count.value()
+  claim result.is_faithful_to(player, settings)
+
+  beats_per_bar = settings.cycle.beats()
+  timeline.fill_to(bar_count.mul(whole(beats_per_bar)))
+  spec bar_ticks = beats_per_bar * timeline.ticks_per_beat.value()
+  proof big.division_is_unique(timeline.ticks.value(), bar_ticks, bar_count.value(), 0)
+  Part {
+    name: player.name,
+    settings,
+    instrument: player.instrument,
+    written_home: player.instrument.transposition.written_home(settings.home, settings.scale),
+    bars: bars.split(timeline.sounds, beats_per_bar, timeline.ticks_per_beat),
+    ticks_per_beat: timeline.ticks_per_beat,
+  }
+}
