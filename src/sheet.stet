@@ -1,0 +1,59 @@
+// Prints a part as the text that goes on its player's stand.
+import ./bars { Bar, Beat, Piece }
+import ./fraction { Fraction }
+import ./parts { Part }
+
+const legend = """
+  A note or a rest (r) lasts one beat, and ~ ties a note to the next.
+  Those in [ ] share one beat, in the fractions shown.
+  """
+
+pub fn render(part: Part) -> Text {
+  var text = heading(part)
+  width = "{part.bars.size}".size
+  for at, bar in part.bars {
+    text.add("{"{at + 1}".pad_start(width)} | {bar_text(part, bar)} |\n")
+  }
+
+  text
+}
+
+fn heading(part: Part) -> Text {
+  settings = part.settings
+  title = if settings.title is some(given) { " - {given}" } else { "" }
+  sounding = if part.written_home == settings.home { "" } else { " (sounds {settings.home})" }
+  scale = settings.scale.intervals.map(step => part.written_home.raised_by(step).note_name())
+  """
+    {part.name}{title}
+
+    Home:  {part.written_home}{sounding}
+    Scale: {scale.join(" ")}
+    Bar:   {settings.cycle}
+
+    {legend}\n\n
+    """
+}
+
+// A semicolon marks where each group of the cycle ends.
+fn bar_text(part: Part, bar: Bar) -> Text {
+  var groups = List<Text>(), start = 0
+  for size in part.settings.cycle.groups {
+    groups.push(bar.beats[start..start + size].map(beat => beat_text(part, beat)).join(" "))
+    start += size
+  }
+
+  groups.join(" ; ")
+}
+
+fn beat_text(part: Part, beat: Beat) -> Text {
+  pieces = beat.pieces.map(piece => piece_text(part, piece)).join(" ")
+  if beat.pieces.size == 1 { pieces } else { "[{pieces}]" }
+}
+
+fn piece_text(part: Part, piece: Piece) -> Text {
+  share = Fraction { numerator: piece.ticks, denominator: part.ticks_per_beat }
+  length = if piece.ticks == part.ticks_per_beat { "" } else { ":{share}" }
+  note = piece.note else return "r{length}"
+  tie = if piece.continues { "~" } else { "" }
+  "{part.written(note)}{length}{tie}"
+}

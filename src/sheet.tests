@@ -1,0 +1,49 @@
+import ./score
+
+fn sheet_for(melody: Str, cycle: Str = "4", transposition: Str = "") -> Text {
+  text = """
+    title Rain
+    home D4
+    scale 1 2 b3 #4 5 6 b7
+    cycle {cycle}
+    player Reed
+      {transposition}
+      range A3 to D6
+      play {melody}
+    """
+  render(parts.arrange(score.parse(text))[0])
+}
+
+fn bar_lines(melody: Str, cycle: Str = "4") -> Text {
+  sheet_for(melody, cycle).lines().filter(line => line.ends_with("|")).join("\n")
+}
+
+test "a whole sheet" {
+  expect sheet_for("1 3 4 - | 7_", transposition: "written C4 sounds Bb3") == """
+    Reed - Rain
+
+    Home:  E4 (sounds D4)
+    Scale: E F# G A# B C# D
+    Bar:   4 beats
+
+    {legend}
+
+    1 | E4 G4 A#4~ A#4 |
+    2 | D4 r r r |\n
+    """
+}
+
+test "three notes in two beats are tied across the bar line" {
+  expect bar_lines("0:3 (1 2 3):2") == """
+    1 | r r r [D4:2/3 E4:1/3~] |
+    2 | [E4:1/3 F4:2/3] r r r |
+    """
+}
+
+test "rests are split at beats, but never tied" {
+  expect bar_lines("[1 0 0 0] 0:3/2 5") == "1 | [D4:1/4 r:3/4] r [r:1/2 A4:1/2~] [A4:1/2 r:1/2] |"
+}
+
+test "the groups of the cycle are marked" {
+  expect bar_lines("1 2 3 - 5 6 7", "3+2+2") == "1 | D4 E4 F4~ ; F4 A4 ; B4 C5 |"
+}
