@@ -2,6 +2,7 @@
 import ./bars { Bar, Beat, Piece }
 import ./fraction { Fraction }
 import ./parts { Part }
+import ./silences { Row }
 
 const legend = """
   A note or a rest (r) lasts one beat, and ~ ties a note to the next.
@@ -9,10 +10,11 @@ const legend = """
   """
 
 pub fn render(part: Part) -> Text {
+  rows = silences.rows_of(part.bars)
+  width = rows.map(row => bar_numbers(row).size).max() else 0
   var text = heading(part)
-  width = "{part.bars.size}".size
-  for at, bar in part.bars {
-    text.add("{"{at + 1}".pad_start(width)} | {bar_text(part, bar)} |\n")
+  for row in rows {
+    text.add("{bar_numbers(row).pad_start(width)} | {row_text(part, row)} |\n")
   }
 
   text
@@ -32,6 +34,18 @@ fn heading(part: Part) -> Text {
 
     {legend}\n\n
     """
+}
+
+fn bar_numbers(row: Row) -> Text {
+  if row.end - row.start == 1 { "{row.end}" } else { "{row.start + 1}-{row.end}" }
+}
+
+fn row_text(part: Part, row: Row) -> Text {
+  if row.is_silent {
+    return "rest {(row.end - row.start).with_noun("bar", "bars")}"
+  }
+
+  bar_text(part, part.bars[row.start])
 }
 
 // A semicolon marks where each group of the cycle ends.

@@ -47,3 +47,27 @@ test "rests are split at beats, but never tied" {
 test "the groups of the cycle are marked" {
   expect bar_lines("1 2 3 - 5 6 7", "3+2+2") == "1 | D4 E4 F4~ ; F4 A4 ; B4 C5 |"
 }
+
+test "a long silence is counted, but for the bars that it only partly fills" {
+  expect bar_lines("1 0:12 bars 2") == """
+       1 | D4 r r r |
+    2-12 | rest 11 bars |
+      13 | r E4 r r |
+    """
+}
+
+test "silences at either end are counted" {
+  expect bar_lines("0 0 [0 0] - 1:4 0*9") == """
+      1 | rest 1 bar |
+      2 | D4~ D4~ D4~ D4 |
+    3-5 | rest 3 bars |
+    """
+}
+
+test "the tail of a tied note keeps a bar from being silent" {
+  expect bar_lines("1:201/100 0:2", "2") == """
+    1 | D4~ D4~ |
+    2 | [D4:1/100 r:99/100] r |
+    3 | rest 1 bar |
+    """
+}
