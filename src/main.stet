@@ -1,7 +1,7 @@
 // The command: reads a score, and prints its parts. Only this module uses files and streams.
 import cli
 import io
-import ./parts
+import ./parts { Part }
 import ./score
 import ./sheet
 import ./source { Mistake, Place }
@@ -17,6 +17,7 @@ table Outcome      | exit_code: u8 {
   done             | 0
   mistake_in_score | 1
   cannot_run       | 2
+  out_of_range     | 3
 }
 
 fn report_at(options: Options, place: Place, message: Str) {
@@ -29,10 +30,22 @@ fn read_score(options: Options) -> Text {
   io.read_stdin().into_text() else fail io.error("standard input", :not_utf8)
 }
 
+fn report_outliers(options: Options, written: [Part]) -> Outcome {
+  claim (result == :done) == every part in written { part.outliers.is_empty() }
+
+  for part in written {
+    for outlier in part.outliers {
+      report_at(options, outlier.note.place, sheet.describe_outlier(part, outlier))
+    }
+  }
+
+  if written.all(part => part.outliers.is_empty()) { :done } else { :out_of_range }
+}
+
 fn run(options: Options) -> Outcome {
   arranged = parts.arrange(score.parse(read_score(options)))
   io.with_stdout(add => add(arranged.map(sheet.render).join("\n\n")))
-  :done
+  report_outliers(options, arranged)
 }
 
 fn main() -> u8 {

@@ -47,6 +47,31 @@ test "a mistake is reported at its place, and no part is printed" with scenarios
   })
 }
 
+test "notes out of range are reported, and printed where they were put" with scenarios {
+  with_tool(() => {
+    write_file("wide", "{duet} [0 5'] - 1___")
+    run = run_command("wide")
+    expect run.exit_code == 3
+    expect run.stdout.starts_with(flute_part())
+    expect run.stdout.ends_with(
+      "Notes marked ! are out of range.\n\n1 | D4 [r:1/2 D6!:1/2~] |\n2 | D6! G1! |\n"
+    )
+    expect run.stderr.lines() == [
+      "wide:10:14: Horn, bar 1, beat 2 + 1/2: G5 (written D6) is above the sounding range, B1 to F5",
+      "wide:10:20: Horn, bar 2, beat 2: C1 (written G1) is below the sounding range, B1 to F5",
+    ]
+  })
+}
+
+test "a note in a repeated phrase is reported each time that it's played" with scenarios {
+  with_tool(() => {
+    expect run_command("", input: duet.replace("play 1 3", "play (1 6_)*2")).stderr.lines() == [
+      "<stdin>:6:11: Flute, bar 1, beat 2: A3 is below the sounding range, C4 to C7",
+      "<stdin>:6:11: Flute, bar 2, beat 2: A3 is below the sounding range, C4 to C7",
+    ]
+  })
+}
+
 test "a score that can't be read" with scenarios {
   with_tool(() => {
     expect run_command("x")

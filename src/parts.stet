@@ -3,6 +3,7 @@ import big { Nat }
 import ./bars { Bar, beats_in, heard, pieces_in }
 import ./fraction { Positive, whole }
 import ./instrument { Instrument }
+import ./outliers { Outlier, notes_outside }
 import ./phrase { Note }
 import ./pitch { Pitch, piano_key }
 import ./score { Player, Score, Settings }
@@ -15,6 +16,7 @@ pub type Part {
   pub readonly written_home: Pitch,
   pub readonly bars: List<Bar>,
   pub readonly ticks_per_beat: Positive,
+  pub readonly outliers: List<Outlier>,
 }
   claim @instrument.transposition.key_heard(@written_home) == piano_key(@settings.home)
   claim every bar in @bars {
@@ -29,7 +31,12 @@ pub fn Part.written(self, note: Note) -> Pitch {
   @written_home.raised_by(note.above_home)
 }
 
+pub fn Part.is_in_range(self, note: Note) -> Bool {
+  @instrument.range.side_of(@settings.sounding(note)) is none
+}
+
 // With its ties added up, the part is this player's melody, and then silence to its last bar line.
+// It lists just the notes that are out of range.
 spec fn Part.is_faithful_to(self, player: Player, settings: Settings) -> Bool {
   ticks = @bars.size * settings.cycle.groups.sum() * @ticks_per_beat.value()
   silence = ticks - phrase.total_ticks(player.melody.events)
@@ -39,6 +46,8 @@ spec fn Part.is_faithful_to(self, player: Player, settings: Settings) -> Bool {
     and @ticks_per_beat == player.melody.ticks_per_beat
     and silence >= 0
     and heard(pieces_in(beats_in(@bars))) == with_silence(meaning(player.melody.events), silence)
+    and @outliers.map(outlier => outlier.note)
+      == notes_outside(meaning(player.melody.events), settings.home, player.instrument.range)
 }
 
 pub fn arrange(score: Score) -> List<Part> {
@@ -92,5 +101,6 @@ fn Part.new(player: Player, settings: Settings, take timeline: Timeline, bar_cou
     written_home: player.instrument.transposition.written_home(settings.home, settings.scale),
     bars: bars.split(timeline.sounds, beats_per_bar, timeline.ticks_per_beat),
     ticks_per_beat: timeline.ticks_per_beat,
+    outliers: outliers.find(timeline, settings, player.instrument.range),
   }
 }

@@ -2,7 +2,7 @@
 import unicode
 import ./cycle { BeatCount, Cycle }
 import ./instrument { Instrument, Range, Transposition }
-import ./phrase { Phrase }
+import ./phrase { Note, Phrase }
 import ./pitch { Pitch }
 import ./scale { Scale, Step }
 import ./shorthand { Context }
@@ -10,6 +10,8 @@ import ./source { Line, Mistake, Place, Token }
 
 // What all the parts share.
 pub data Settings { title: Text?, home: Pitch, scale: Scale, cycle: Cycle }
+
+pub fn Settings.sounding(self, note: Note) -> Pitch { @home.raised_by(note.above_home) }
 
 pub data Player { name: Text, instrument: Instrument, melody: Phrase }
 

@@ -1,6 +1,7 @@
 // Prints a part as the text that goes on its player's stand.
 import ./bars { Bar, Beat, Piece }
 import ./fraction { Fraction }
+import ./outliers { Outlier }
 import ./parts { Part }
 import ./silences { Row }
 
@@ -25,6 +26,7 @@ fn heading(part: Part) -> Text {
   title = if settings.title is some(given) { " - {given}" } else { "" }
   sounding = if part.written_home == settings.home { "" } else { " (sounds {settings.home})" }
   scale = settings.scale.intervals.map(step => part.written_home.raised_by(step).note_name())
+  warning = if part.outliers.is_empty() { "" } else { "\nNotes marked ! are out of range." }
   """
     {part.name}{title}
 
@@ -32,7 +34,7 @@ fn heading(part: Part) -> Text {
     Scale: {scale.join(" ")}
     Bar:   {settings.cycle}
 
-    {legend}\n\n
+    {legend}{warning}\n\n
     """
 }
 
@@ -69,5 +71,15 @@ fn piece_text(part: Part, piece: Piece) -> Text {
   length = if piece.ticks == part.ticks_per_beat { "" } else { ":{share}" }
   note = piece.note else return "r{length}"
   tie = if piece.continues { "~" } else { "" }
-  "{part.written(note)}{length}{tie}"
+  warning = if part.is_in_range(note) { "" } else { "!" }
+  "{part.written(note)}{warning}{length}{tie}"
+}
+
+// Tells the arranger where to find the note on the sheet, and what's wrong with it.
+pub fn describe_outlier(part: Part, outlier: Outlier) -> Text {
+  sounding = part.settings.sounding(outlier.note)
+  written = part.written(outlier.note)
+  note = if written == sounding { "{sounding}" } else { "{sounding} (written {written})" }
+  problem = "{note} is {outlier.side.name} the sounding range, {part.instrument.range}"
+  "{part.name}, {outlier.position}: {problem}"
 }
