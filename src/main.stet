@@ -1,6 +1,7 @@
 // The command: reads a score, and prints its parts. Only this module uses files and streams.
 import cli
 import io
+import unicode
 import ./parts { Part }
 import ./score
 import ./sheet
@@ -9,9 +10,16 @@ import ./source { Mistake, Place }
 // Turns a score in scale-degree shorthand into a text part for each player.
 data Options {
   file: cli.File?,  // the score, which is otherwise read from standard input
+  player: Text?,    // make only this player's part
+  out: cli.File?,   // save each part in this folder, as PLAYER.txt
+} where out is none or file is not none, "--out needs a SCORE, to be sure that no part replaces it"
+
+Options is cli.Cli {
+  file as "SCORE", player as "-p --player NAME", out as "-o --out FOLDER"
 }
 
-Options is cli.Cli { file as "SCORE" }
+// The options ask for something that can't be done with this score.
+type Refusal { message: Text }
 
 table Outcome      | exit_code: u8 {
   done             | 0
@@ -30,6 +38,36 @@ fn read_score(options: Options) -> Text {
   io.read_stdin().into_text() else fail io.error("standard input", :not_utf8)
 }
 
+fn only_player(arranged: [Part], name: Str) -> List<Part> {
+  chosen = arranged.filter(part => unicode.name_key(part.name) == unicode.name_key(name))
+  if chosen.is_empty() {
+    names = arranged.map(part => part.name).join(", ")
+    fail Refusal { message: "no player is named {name}; the score has {names}" }
+  }
+
+  chosen
+}
+
+// A player who doubles may be called "Flute/Piccolo".
+fn file_name(part: Part) -> Text { "{part.name.replace("/", "-")}.txt" }
+
+// Checks every name before it saves anything.
+fn save_parts(chosen: [Part], folder: Path, score_path: Path) {
+  var taken = Set<Text>()
+  for name in chosen.map(file_name) {
+    if not taken.add(unicode.name_key(name)) {
+      fail Refusal { message: "two parts would both be saved as {name}" }
+    }
+
+    if io.is_same_file("{folder}/{name}", score_path) {
+      fail Refusal { message: "the part {name} would replace the score" }
+    }
+  }
+
+  io.make_folders(folder)
+  for part in chosen { io.save("{folder}/{file_name(part)}", sheet.render(part)) }
+}
+
 fn report_outliers(options: Options, written: [Part]) -> Outcome {
   claim (result == :done) == every part in written { part.outliers.is_empty() }
 
@@ -44,8 +82,19 @@ fn report_outliers(options: Options, written: [Part]) -> Outcome {
 
 fn run(options: Options) -> Outcome {
   arranged = parts.arrange(score.parse(read_score(options)))
-  io.with_stdout(add => add(arranged.map(sheet.render).join("\n\n")))
-  report_outliers(options, arranged)
+  chosen = if options.player is some(name) { only_player(arranged, name) } else { arranged }
+  if options.out is some(folder) {
+    save_parts(chosen, folder.path(), options.file?.path() else panic("--out needs a SCORE"))
+  } else {
+    io.with_stdout(add => add(chosen.map(sheet.render).join("\n\n")))
+  }
+
+  report_outliers(options, chosen)
+}
+
+fn cannot_run(reason: Str) -> Outcome {
+  io.print_error("parts: {reason}")
+  :cannot_run
 }
 
 fn main() -> u8 {
@@ -56,10 +105,8 @@ fn main() -> u8 {
         report_at(options, mistake.place, mistake.message)
         Outcome.mistake_in_score
       }
-      io.Error(error) => {
-        io.print_error("parts: {error.unquoted()}")
-        Outcome.cannot_run
-      }
+      Refusal(refusal) => cannot_run(refusal.message)
+      io.Error(error) => cannot_run("{error.unquoted()}")
     }
   }
 

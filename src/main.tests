@@ -1,5 +1,7 @@
 // These tests run the real main on a simulated machine.
-import server/scenarios { CommandResult, run_command, start_command, write_file }
+import server/scenarios {
+  CommandResult, check_concurrent, read_file, run_command, start_command, write_file,
+}
 
 const duet = """
   home C4
@@ -29,6 +31,10 @@ fn horn_part() -> Text {
 
 fn with_tool(scene: fn()) {
   scenarios.run(main, autostart: false, files: [("duet", duet)], scene)
+}
+
+fn refused(reason: Str) -> CommandResult {
+  CommandResult { exit_code: 2, stderr: "parts: {reason}\n" }
 }
 
 test "every part is printed, from a file or from standard input" with scenarios {
@@ -74,9 +80,56 @@ test "a note in a repeated phrase is reported each time that it's played" with s
 
 test "a score that can't be read" with scenarios {
   with_tool(() => {
-    expect run_command("x")
-      == CommandResult { exit_code: 2, stderr: "parts: x: no such file or folder\n" }
+    expect run_command("x") == refused("x: no such file or folder")
   })
+}
+
+test "one player's part can be picked out" with scenarios {
+  with_tool(() => {
+    expect run_command("duet --player horn") == CommandResult { stdout: horn_part() }
+    expect run_command("duet -p Oboe")
+      == refused("no player is named Oboe; the score has Flute, Horn")
+  })
+}
+
+test "each part can be saved in a file of its own" with scenarios {
+  with_tool(() => {
+    expect run_command("duet --out reel/4") == CommandResult {}
+    expect read_file("reel/4/Flute.txt") == flute_part()
+    expect read_file("reel/4/Horn.txt") == horn_part()
+  })
+}
+
+test "notes out of range are reported when the parts are saved too" with scenarios {
+  with_tool(() => {
+    write_file("wide", "{duet} 5'")
+    expect run_command("wide -o out") == CommandResult { ..run_command("wide"), stdout: "" }
+    expect read_file("out/Horn.txt") == run_command("wide -p Horn").stdout
+  })
+}
+
+test "a player's name can't lead out of the folder" with scenarios {
+  with_tool(() => {
+    write_file("odd", duet.replace("Horn", "../Horn"))
+    expect run_command("odd -o out") == CommandResult {}
+    expect read_file("out/..-Horn.txt") == "../{horn_part()}"
+  })
+}
+
+test "a part never replaces the score, or another part" with scenarios {
+  with_tool(() => {
+    write_file("Horn.txt", duet)
+    expect run_command("Horn.txt -o .") == refused("the part Horn.txt would replace the score")
+    expect run_command("-o .", input: duet).exit_code == 2
+    expect read_file("Horn.txt") == duet and read_file("Flute.txt") is none
+
+    write_file("twins", duet.replace("Flute", "a/b").replace("Horn", "A-B"))
+    expect run_command("twins -o .") == refused("two parts would both be saved as A-B.txt")
+  })
+}
+
+test "two runs can save into one folder at once" with scenarios {
+  with_tool(() => check_concurrent("duet -o out", "duet -o out -p Horn"))
 }
 
 test "a reader that goes away ends the tool with 141" with scenarios {

@@ -38,3 +38,10 @@ expect_text err 'no such file or folder'
 
 expect_exit 0 "$PROGRAM" --help
 expect_text out usage
+
+expect_exit 0 "$PROGRAM" score --out new/folder
+"$PROGRAM" score | diff - new/folder/Flute.txt
+
+cp score Flute.txt
+expect_exit 2 "$PROGRAM" Flute.txt --out .
+diff score Flute.txt
