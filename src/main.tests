@@ -139,3 +139,24 @@ test "a reader that goes away ends the tool with 141" with scenarios {
     expect process.wait_for_exit(1m) == 141
   })
 }
+
+const example: [u8] = embed "../examples/rain.score"
+const typos = "0178 -,|()[]'_*@:/=+#bC\n"
+
+test "a typo anywhere gives parts or a mistake, and never a crash" (position: u16, choice: u8?) {
+  var damaged = copy example
+  at = Int(position) % damaged.size
+  if choice is some(typo) {
+    damaged[at] = typos[Int(typo) % typos.size]
+  } else {
+    damaged.truncate(at)
+  }
+
+  text = damaged.utf8_lossy()
+  arranged = parts.arrange(score.parse(text)) catch mistake {
+    expect 1 <= mistake.place.line <= text.count("\n") + 1
+    return
+  }
+
+  for part in arranged { expect sheet.render(part).starts_with(part.name) }
+}

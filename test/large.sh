@@ -1,0 +1,32 @@
+#!/bin/sh
+# Runs scores that are far longer, deeper and finer than real ones through $PROGRAM.
+set -e
+
+repeat() {
+  awk -v text="$1" -v count="$2" 'BEGIN { while (count-- > 0) printf "%s", text }'
+}
+
+# Saves the flute's part for this melody in the file out.
+play() {
+  printf 'home D4\nscale 1 2 3 5 6\ncycle 4\nplayer Flute\nrange C4 to C7\nplay %s\n' "$1" > score
+  "$PROGRAM" score > out
+}
+
+expect_line() {
+  grep -qF -- "$1" out || { echo "expected '$1', but the part ends with: $(tail -n 3 out)"; exit 1; }
+}
+
+# 210,000 notes on one line don't drift.
+play "$(repeat '(1 2 3 5 6 5 3):3 ' 30000) | 6:4"
+expect_line '22501 | B4~ B4~ B4~ B4 |'
+
+play '0:100000 bars 1'
+expect_line '1-100000 | rest 100,000 bars |'
+expect_line '100001 | D4 r r r |'
+
+play "$(repeat '[' 100000)1 2$(repeat ']' 100000)"
+expect_line '1 | [D4:1/2 E4:1/2] r r r |'
+
+# The last two notes each take 1/2^100 of a beat.
+play "$(repeat '[1 ' 100)2$(repeat ']' 100) 3:3 |"
+expect_line 'E4:1/1267650600228229401496703205376] F#4~ F#4~ F#4 |'
