@@ -19,3 +19,20 @@ SPEC.md is a brief, so these were decided without the owner.
 4. What a player reads sounds, on that instrument, at the pitch that I meant.
 5. Every note outside an instrument's range is reported, and none is ever moved.
 6. A player who counts a long silence comes back in at the right bar.
+
+## Other rules
+- A pitch is spelled by its step: step 3 is always two letters above the home note, even if that
+  takes a double sharp or flat.
+- A part that's transposed into another key is respelled as a whole if that gives its scale fewer
+  accidentals, as Ab for G#. A part in the arranger's own key keeps his spelling.
+- A bare step that the scale leaves out is a mistake. With an accidental, as in `n4`, it's played.
+- A hold lengthens whatever is before it, across brackets, phrases and `play` lines. After a rest
+  it's more rest, and at the start of a part it's a mistake.
+- Every player starts at bar 1, and needs a range. One with no `play` line rests throughout.
+- Each statement is one line, so a bracket has to close on the line where it opens.
+- A phrase can't be defined twice, or be named `bar`, `bars` or like a step, such as `b2`.
+- Players' names are compared without regard to case, and have to differ.
+- `--player` reports only that player's notes out of range, but a mistake anywhere still stops it.
+- `--out` replaces earlier parts of the same names, and leaves other files alone, including the
+  part of a player who has since been dropped. A `/` in a name becomes `-`. It saves nothing if a
+  part would replace the score or another part, and so it needs the score to be named as a file.
