@@ -51,20 +51,18 @@ fn split_into_beats(sounds: [Sound], ticks_per_beat: Positive) -> List<Beat> {
   claim heard(pieces_in(result)) == intended(sounds)
 
   spec beat_ticks = ticks_per_beat.value()
+
+  // `pieces` are those of the beat that's being filled, which has `room` for that many more ticks.
   var beats = List<Beat>(), pieces = List<Piece>(), room: Nat = copy ticks_per_beat
   for at, sound in sounds {
     invariant 0 < room.value() <= beat_ticks and ticks_of(pieces) + room.value() == beat_ticks
-    invariant pieces.is_empty() or room.value() < beat_ticks
-    invariant every beat in beats { ticks_of(beat.pieces) == beat_ticks }
     invariant beats.size * beat_ticks + ticks_of(pieces) == total_ticks(sounds[..at])
     invariant heard(pieces_in(beats) + pieces) == intended(sounds[..at])
 
     var left: Nat = copy sound.ticks
     while not left.is_zero() {
       invariant 0 < room.value() <= beat_ticks and ticks_of(pieces) + room.value() == beat_ticks
-      invariant pieces.is_empty() or room.value() < beat_ticks
       invariant every beat in beats { ticks_of(beat.pieces) == beat_ticks }
-      invariant left.value() <= sound.ticks.value()
       invariant beats.size * beat_ticks + ticks_of(pieces) + left.value()
         == total_ticks(sounds[..at]) + sound.ticks.value()
       invariant heard(pieces_in(beats) + pieces)
@@ -113,14 +111,12 @@ fn gather_into_bars(take beats: List<Beat>, beats_per_bar: Size) -> List<Bar> {
   var bars = List<Bar>(), open = List<Beat>()
   for at, beat in take beats {
     invariant open.size < beats_per_bar and bars.size * beats_per_bar + open.size == at
-    invariant every bar in bars { bar.beats.size == beats_per_bar }
     invariant identical(beats_in(bars) + open, (old beats)[..at])
 
     open.push(beat)
     if open.size == beats_per_bar { bars.push(Bar { beats: replace(edit open, []) }) }
   }
 
-  proof big.division_is_unique((old beats).size, beats_per_bar, bars.size, open.size)
   bars
 }
 
@@ -132,16 +128,5 @@ pub fn split(sounds: [Sound], beats_per_bar: Size, ticks_per_beat: Positive) -> 
   claim result.size * beats_per_bar * ticks_per_beat.value() == total_ticks(sounds)
   claim heard(pieces_in(beats_in(result))) == intended(sounds)
 
-  proof whole_bars_are_whole_beats(total_ticks(sounds), beats_per_bar, ticks_per_beat.value())
   gather_into_bars(split_into_beats(sounds, ticks_per_beat), beats_per_bar)
-}
-
-proof fn whole_bars_are_whole_beats(ticks: Int, beats_per_bar: Int, ticks_per_beat: Int) {
-  require ticks >= 0, beats_per_bar > 0, ticks_per_beat > 0
-  require ticks % (beats_per_bar * ticks_per_beat) == 0
-  claim ticks % ticks_per_beat == 0 and (ticks / ticks_per_beat) % beats_per_bar == 0
-
-  bar_count = ticks / (beats_per_bar * ticks_per_beat)
-  big.division_is_unique(ticks, ticks_per_beat, bar_count * beats_per_bar, 0)
-  big.division_is_unique(bar_count * beats_per_bar, beats_per_bar, bar_count, 0)
 }

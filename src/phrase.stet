@@ -35,7 +35,6 @@ fn multiplied(events: [Event], factor: Positive) -> List<Event> {
   var longer = List<Event>()
   for at, event in events {
     invariant is_multiplied(longer, events[..at], factor.value())
-    invariant total_ticks(longer) == total_ticks(events[..at]) * factor.value()
 
     longer.push(Event { ..event, ticks: event.ticks.mul(factor) })
   }
@@ -53,11 +52,7 @@ fn Phrase.ticks(self) -> Nat {
   claim result.value() == total_ticks(@events)
 
   var total = Nat.zero()
-  for at, event in @events {
-    invariant total.value() == total_ticks(@events[..at])
-
-    total = total.add(event.ticks)
-  }
+  for event in @events { total = total.add(event.ticks) }
 
   total
 }

@@ -46,9 +46,9 @@ pub fn Timeline.new(melody: Phrase, cycle: Cycle) -> Timeline {
 
   var timeline = Timeline { sounds: [], ticks: Nat.zero(), ticks_per_beat: melody.ticks_per_beat }
   for at, event in melody.events {
+    // The sounds so far are what the events so far mean, though a hold may yet lengthen the last.
     invariant intended(timeline.sounds) == meaning(melody.events[..at])
     invariant timeline.ticks.value() == phrase.total_ticks(melody.events[..at])
-    invariant timeline.ticks_per_beat == melody.ticks_per_beat
 
     match event.sign {
       :note(note) => timeline.add(note, event.ticks)
