@@ -28,6 +28,25 @@ spec fn is_multiplied(after: [Event], before: [Event], factor: Int) -> Bool {
   }
 }
 
+// An event apart from its phrase. It lasts for `ticks / ticks_per_beat` beats.
+pub spec data Timed { sign: Sign, ticks: Int, ticks_per_beat: Int }
+
+pub spec fn timed(events: [Event], ticks_per_beat: Int) -> [Timed] {
+  events.map(event => Timed { sign: event.sign, ticks: event.ticks.value(), ticks_per_beat })
+}
+
+pub spec fn Phrase.timed(self) -> [Timed] { timed(@events, @ticks_per_beat.value()) }
+
+// The same signs in the same order, each for the same fraction of a beat.
+pub spec fn is_same_music(first: [Timed], second: [Timed]) -> Bool {
+  first.size == second.size and every at, event in first {
+    event.sign == second[at].sign
+      and event.ticks * second[at].ticks_per_beat == second[at].ticks * event.ticks_per_beat
+  }
+}
+
+pub spec fn end_to_end(phrases: [Phrase]) -> [Timed] { phrases.flat_map(phrase => phrase.timed()) }
+
 fn multiplied(events: [Event], factor: Positive) -> List<Event> {
   claim is_multiplied(result, events, factor.value())
   claim total_ticks(result) == total_ticks(events) * factor.value()
@@ -44,6 +63,9 @@ fn multiplied(events: [Event], factor: Positive) -> List<Event> {
 
 // A sign by itself lasts for one beat.
 pub fn Phrase.single(sign: Sign) -> Phrase {
+  claim result.events.size == 1 and result.events[0].sign == sign
+  claim sign is :bar_check(_) or result.events[0].ticks == result.ticks_per_beat
+
   ticks = whole(if sign is :bar_check(_) { 0 } else { 1 })
   Phrase { events: [Event { sign, ticks }], ticks_per_beat: whole(1) }
 }
@@ -70,16 +92,32 @@ fn Phrase.events_over(self, ticks_per_beat: Positive) -> List<Event> {
 }
 
 pub fn joined(phrases: [Phrase]) -> Phrase {
+  claim is_same_music(result.timed(), end_to_end(phrases))
+
   var ticks_per_beat: Positive = whole(1)
   for phrase in phrases {
     ticks_per_beat = fraction.least_common_multiple(ticks_per_beat, phrase.ticks_per_beat)
   }
 
-  Phrase { events: phrases.flat_map(phrase => phrase.events_over(ticks_per_beat)), ticks_per_beat }
+  var events = List<Event>()
+  for at, phrase in phrases {
+    invariant is_same_music(timed(events, ticks_per_beat.value()), end_to_end(phrases[..at]))
+
+    events.append(phrase.events_over(ticks_per_beat))
+  }
+
+  Phrase { events, ticks_per_beat }
 }
 
 // Returns none if no list could hold that many events.
 pub fn Phrase.repeated(take self, times: Size) -> Phrase? {
+  claim (result is none) == ((old @events).size * times > Size.max_items())
+  claim if result is some(repeated) {
+    repeated.events == (old @events).repeat(times)
+      and repeated.ticks_per_beat == old @ticks_per_beat
+      and total_ticks(repeated.events) == times * total_ticks(old @events)
+  }
+
   if (try @events.size.checked_mul(times)) > Size.max_items() { return none }
   Phrase { events: @events.repeat(times), ticks_per_beat: @ticks_per_beat }
 }
@@ -123,7 +161,21 @@ pub fn Phrase.fitted(self, beats: Fraction) -> Phrase? {
   }
 }
 
+// A note is moved by whole octaves, in both its sound and its spelling. Other signs are left alone.
+spec fn is_shifted(after: Sign, before: Sign, octaves: Int) -> Bool {
+  :note(note) = before else return after == before
+  after is :note(moved)
+    and moved.place == note.place
+    and moved.above_home.semitones == note.above_home.semitones + 12 * octaves
+    and moved.above_home.letters == note.above_home.letters + 7 * octaves
+}
+
 pub fn Phrase.shift_octaves(edit self, octaves: Int) {
+  claim @ticks_per_beat == old @ticks_per_beat and @events.size == (old @events).size
+  claim every at, event in old @events {
+    @events[at].ticks == event.ticks and is_shifted(@events[at].sign, event.sign, octaves)
+  }
+
   for edit event in @events {
     if edit event.sign is :note(note) { note.above_home = note.above_home.plus_octaves(octaves) }
   }
