@@ -5,7 +5,7 @@ import ./fraction { Positive, whole }
 import ./instrument { Instrument }
 import ./outliers { Outlier, notes_outside }
 import ./phrase { Note }
-import ./pitch { Pitch, piano_key }
+import ./pitch { Pitch, piano_key, staff_position }
 import ./score { Player, Score, Settings }
 import ./timeline { Timeline, meaning, with_silence }
 
@@ -27,6 +27,7 @@ pub type Part {
 pub fn Part.written(self, note: Note) -> Pitch {
   claim @instrument.transposition.key_heard(result)
     == piano_key(@settings.home) + note.above_home.semitones
+  claim staff_position(result) == staff_position(@written_home) + note.above_home.letters
 
   @written_home.raised_by(note.above_home)
 }

@@ -36,6 +36,7 @@ fn Pitch.semitones_above_c0(self) -> Int { 12 * @octave + @letter.above_c + @sha
 
 pub fn Pitch.interval_to(self, other: Pitch) -> Interval {
   claim result.semitones == piano_key(other) - piano_key(self)
+  claim result.letters == staff_position(other) - staff_position(self)
 
   Interval {
     letters: other.letters_above_c0() - @letters_above_c0(),
@@ -66,6 +67,11 @@ pub fn Pitch.is_below(self, other: Pitch) -> Bool {
 
 // The name without its octave, such as "F#".
 pub fn Pitch.note_name(self) -> Text {
+  claim result.size == 1 + @sharps.abs() and result[0] == "CDEFGAB"[Int(@letter)]
+  claim every sign in result.bytes[1..] {
+    sign == if @sharps < 0 { 'b' } else { '#' }
+  }
+
   sign = if @sharps < 0 { "b" } else { "#" }
   "{@letter.symbol}{sign.repeat(@sharps.abs())}"
 }

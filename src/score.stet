@@ -3,7 +3,7 @@ import unicode
 import ./cycle { BeatCount, Cycle }
 import ./instrument { Instrument, Range, Transposition }
 import ./phrase { Note, Phrase }
-import ./pitch { Pitch }
+import ./pitch { Pitch, piano_key, staff_position }
 import ./scale { Scale, Step }
 import ./shorthand { Context }
 import ./source { Line, Mistake, Place, Token }
@@ -11,7 +11,12 @@ import ./source { Line, Mistake, Place, Token }
 // What all the parts share.
 pub data Settings { title: Text?, home: Pitch, scale: Scale, cycle: Cycle }
 
-pub fn Settings.sounding(self, note: Note) -> Pitch { @home.raised_by(note.above_home) }
+pub fn Settings.sounding(self, note: Note) -> Pitch {
+  claim piano_key(result) == piano_key(@home) + note.above_home.semitones
+  claim staff_position(result) == staff_position(@home) + note.above_home.letters
+
+  @home.raised_by(note.above_home)
+}
 
 pub data Player { name: Text, instrument: Instrument, melody: Phrase }
 

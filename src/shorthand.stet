@@ -45,6 +45,15 @@ pub fn parse(edit line: Line, context: Context) -> Phrase {
 }
 
 fn parse_item(token: Token, context: Context) -> Phrase {
+  // A step is one note, at the interval that the scale gives it.
+  claim if Step.parse(token.text) is some(step) {
+    if context.scale.above_home(step) is some(above_home) {
+      succeeds and result == Phrase.single(:note(Note { above_home, place: token.place }))
+    } else {
+      fails
+    }
+  }
+
   if token.text == "0" { return Phrase.single(:rest) }
   if token.text is "-" | "," { return Phrase.single(:hold(token.place)) }
 
