@@ -1,5 +1,5 @@
 // Instruments, and what their players have to read to sound the arranger's pitches.
-import ./pitch { Interval, Pitch, piano_key }
+import ./pitch { Interval, Pitch, piano_key, staff_position }
 import ./scale { Scale }
 
 // Both ends are inside it.
@@ -27,21 +27,34 @@ pub fn Transposition.to_sounding(self, written: Pitch) -> Pitch {
   written.raised_by(@written.interval_to(@sounds))
 }
 
-// The home note as the player reads it. A part that changes key is spelled whichever way gives the
-// scale the fewest accidentals, so that nobody is handed G# major in place of Ab major.
+// The pitch that's read for the home note sounds right, and is at most one letter from where the
+// transposition puts it. If that's just some octaves away, it keeps the arranger's spelling.
+pub spec fn Transposition.may_write_home(self, home: Pitch, written_home: Pitch) -> Bool {
+  letters = staff_position(@written) - staff_position(@sounds)
+  respelling = staff_position(written_home) - staff_position(home) - letters
+  is_octaves = @written.letter == @sounds.letter and @written.sharps == @sounds.sharps
+  @key_heard(written_home) == piano_key(home)
+    and -1 <= respelling <= 1
+    and if is_octaves {
+      written_home.letter == home.letter and written_home.sharps == home.sharps
+    }
+}
+
+// The home note as the player reads it. A part that changes key moves to the letter below or above
+// if the scale has fewer accidentals there, so that nobody is handed G# major in place of Ab major.
 pub fn Transposition.written_home(self, home: Pitch, scale: Scale) -> Pitch {
-  claim @key_heard(result) == piano_key(home)
+  claim @may_write_home(home, result)
 
   exact = home.raised_by(@sounds.interval_to(@written))
   if exact.letter == home.letter and exact.sharps == home.sharps { return exact }
 
-  toward_fewer = if exact.sharps < 0 { -1 } else { 1 }
-  respelled = exact.raised_by(Interval { letters: toward_fewer, semitones: 0 })
-  if accidental_count(respelled, scale) < accidental_count(exact, scale) {
-    respelled
-  } else {
-    exact
+  var best = exact
+  for letters in [-1, 1] {
+    respelled = exact.raised_by(Interval { letters, semitones: 0 })
+    if accidental_count(respelled, scale) < accidental_count(best, scale) { best = respelled }
   }
+
+  best
 }
 
 fn accidental_count(home: Pitch, scale: Scale) -> Int {

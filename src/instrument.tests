@@ -1,4 +1,5 @@
 import ./helpers { named, scale_of }
+import ./pitch { Letter }
 
 // The home note that's written for an instrument whose C4 sounds as this pitch.
 fn home_for(c4_sounds: Str, home: Str, steps: Str = "1 2 3 4 5 6 7") -> Text {
@@ -22,6 +23,23 @@ test "a transposed key is respelled if that saves accidentals" {
   expect home_for("Eb3", "D#3") == "C4"
   expect home_for("A3", "Ab3") == "B3"
   expect home_for("Bb3", "F#4", "1 2 b3 4 5 b6 b7") == "G#4"
+}
+
+test "a key with a natural home note is respelled in either direction" {
+  expect home_for("Bb3", "Eb4", "1 b2 bb3 4 5 b6 bb7") == "E#4"  // Kanakangi
+  expect home_for("Bb3", "A3", "1 #2 3 #4 5 #6 7") == "Cb4"      // Rasikapriya
+}
+
+test "no neighboring letter would give a transposed key fewer accidentals" {
+  steps = each("1 2 3 4 5 6 7", "1 b2 bb3 4 5 b6 bb7", "1 #2 3 #4 5 #6 7", "1 b3 4 b6 b7")
+  home = "{each(Letter.all).symbol}{each("b", "", "#")}4"
+  chosen = named(home_for(each("Bb3", "A3", "F3", "Eb3"), home, steps))
+  neighbor = chosen.raised_by(Interval { letters: each(-1, 1), semitones: 0 })
+  expect printed_accidentals(chosen, steps) <= printed_accidentals(neighbor, steps)
+}
+
+fn printed_accidentals(home: Pitch, steps: Str) -> Int {
+  scale_of(steps).intervals.sum(step => home.raised_by(step).note_name().size - 1)
 }
 
 test "a tie keeps the exact spelling" { expect home_for("Bb3", "E4") == "F#4" }

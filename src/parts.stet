@@ -18,7 +18,7 @@ pub type Part {
   pub readonly ticks_per_beat: Positive,
   pub readonly outliers: List<Outlier>,
 }
-  claim @instrument.transposition.key_heard(@written_home) == piano_key(@settings.home)
+  claim @instrument.transposition.may_write_home(@settings.home, @written_home)
   claim every bar in @bars {
     bars.is_full(bar, @settings.cycle.groups.sum(), @ticks_per_beat.value())
   }
