@@ -20,9 +20,32 @@ pub fn Cycle.beats(self) -> BeatCount { @groups.sum() }
 // The whole bars, then the whole beats, and then the part of a beat that have gone by.
 pub data Position { bars: Nat, beats: Nat, within_beat: Fraction }
 
+pub spec fn Cycle.bar_ticks(self, ticks_per_beat: Positive) -> Int {
+  @groups.sum() * ticks_per_beat.value()
+}
+
+// Counting out the position's bars, beats and part of a beat takes just this many ticks.
+pub spec fn Position.is_at(self, ticks: Int, cycle: Cycle, ticks_per_beat: Positive) -> Bool {
+  beats = @bars.value() * cycle.groups.sum() + @beats.value()
+  @beats.value() < cycle.groups.sum()
+    and @within_beat.denominator == ticks_per_beat
+    and @within_beat.numerator.value() < ticks_per_beat.value()
+    and beats * ticks_per_beat.value() + @within_beat.numerator.value() == ticks
+}
+
 pub fn Cycle.position(self, ticks: Nat, ticks_per_beat: Positive) -> Position {
+  claim result.is_at(ticks.value(), self, ticks_per_beat)
+  claim result.is_on_bar_line() == (ticks.value() % @bar_ticks(ticks_per_beat) == 0)
+
   beats = fraction.divide(ticks, ticks_per_beat)
   bars = fraction.divide(beats.quotient, whole(@beats()))
+  spec into_bar = bars.remainder.value() * ticks_per_beat.value() + beats.remainder.value()
+  proof big.division_is_unique(
+    ticks.value(),
+    @bar_ticks(ticks_per_beat),
+    bars.quotient.value(),
+    into_bar,
+  )
   Position {
     bars: bars.quotient,
     beats: bars.remainder,

@@ -7,7 +7,8 @@ import ./outliers { Outlier, notes_outside }
 import ./phrase { Note }
 import ./pitch { Pitch, piano_key, staff_position }
 import ./score { Player, Score, Settings }
-import ./timeline { Timeline, meaning, with_silence }
+import ./source { Mistake }
+import ./timeline { Timeline, is_first_mistimed, keeps_time, meaning, with_silence }
 
 pub type Part {
   pub readonly name: Text,
@@ -52,6 +53,15 @@ spec fn Part.is_faithful_to(self, player: Player, settings: Settings) -> Bool {
 }
 
 pub fn arrange(score: Score) -> List<Part> {
+  // A score is only refused for a mistake in timing, which is reported at its place.
+  claim succeeds
+    == every player in score.players { keeps_time(player.melody, score.settings.cycle) }
+  claim if fails Mistake(mistake) {
+    any player in score.players {
+      is_first_mistimed(mistake.place, player.melody, score.settings.cycle)
+    }
+  }
+
   claim if succeeds {
     result.size == score.players.size and every at, player in score.players {
       result[at].is_faithful_to(player, score.settings)
@@ -63,6 +73,9 @@ pub fn arrange(score: Score) -> List<Part> {
   for at, player in score.players {
     invariant timelines.size == at
       and every done in 0..at { timelines[done].lays_out(score.players[done].melody) }
+    invariant every earlier in score.players[..at] {
+      keeps_time(earlier.melody, score.settings.cycle)
+    }
 
     timeline = Timeline.new(player.melody, score.settings.cycle) catch mistake {
       fail mistake.place.mistake("{player.name}: {mistake.message}")

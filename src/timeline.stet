@@ -4,6 +4,7 @@ import ./bars { Heard, Sound, intended, total_ticks }
 import ./cycle { Cycle }
 import ./fraction { Positive, whole }
 import ./phrase { Event, Note, Phrase }
+import ./source { Mistake, Place }
 
 pub type Timeline {
   pub readonly sounds: List<Sound>,
@@ -41,14 +42,41 @@ pub spec fn Timeline.lays_out(self, melody: Phrase) -> Bool {
     and @ticks_per_beat == melody.ticks_per_beat
 }
 
+// The event at this index is a bar check that's off a bar line, or a hold with nothing before it.
+spec fn is_mistimed(melody: Phrase, at: Int, cycle: Cycle) -> Bool {
+  event = melody.events.get(at) else return false
+  elapsed = phrase.total_ticks(melody.events[..at])
+  match event.sign {
+    :bar_check(_) => elapsed % cycle.bar_ticks(melody.ticks_per_beat) != 0
+    :hold(_) => elapsed == 0
+    :note(_) | :rest => false
+  }
+}
+
+pub spec fn keeps_time(melody: Phrase, cycle: Cycle) -> Bool {
+  every at in 0..melody.events.size { not is_mistimed(melody, at, cycle) }
+}
+
+pub spec fn is_first_mistimed(place: Place, melody: Phrase, cycle: Cycle) -> Bool {
+  any at, event in melody.events {
+    (event.sign == :bar_check(place) or event.sign == :hold(place))
+      and is_mistimed(melody, at, cycle)
+      and every earlier in 0..at { not is_mistimed(melody, earlier, cycle) }
+  }
+}
+
 pub fn Timeline.new(melody: Phrase, cycle: Cycle) -> Timeline {
+  claim succeeds == keeps_time(melody, cycle)
   claim if succeeds { result.lays_out(melody) }
+  claim if fails Mistake(mistake) { is_first_mistimed(mistake.place, melody, cycle) }
 
   var timeline = Timeline { sounds: [], ticks: Nat.zero(), ticks_per_beat: melody.ticks_per_beat }
   for at, event in melody.events {
     // The sounds so far are what the events so far mean, though a hold may yet lengthen the last.
     invariant intended(timeline.sounds) == meaning(melody.events[..at])
     invariant timeline.ticks.value() == phrase.total_ticks(melody.events[..at])
+    invariant timeline.ticks_per_beat == melody.ticks_per_beat
+    invariant every earlier in 0..at { not is_mistimed(melody, earlier, cycle) }
 
     match event.sign {
       :note(note) => timeline.add(note, event.ticks)
