@@ -8,7 +8,7 @@ import ./phrase { Note }
 import ./pitch { Pitch, piano_key, staff_position }
 import ./score { Player, Score, Settings }
 import ./source { Mistake }
-import ./timeline { Timeline, is_first_mistimed, keeps_time, meaning, with_silence }
+import ./timeline { Timeline, bars_needed, is_first_mistimed, keeps_time, meaning, with_silence }
 
 pub type Part {
   pub readonly name: Text,
@@ -52,6 +52,20 @@ spec fn Part.is_faithful_to(self, player: Player, settings: Settings) -> Bool {
       == notes_outside(meaning(player.melody.events), settings.home, player.instrument.range)
 }
 
+spec fn bars_for(player: Player, settings: Settings) -> Int {
+  bars_needed(
+    phrase.total_ticks(player.melody.events),
+    player.melody.ticks_per_beat,
+    settings.cycle,
+  )
+}
+
+// The longest melody needs just this many bars.
+spec fn is_longest(count: Int, players: [Player], settings: Settings) -> Bool {
+  (every player in players { bars_for(player, settings) <= count })
+    and (count == 0 or any player in players { bars_for(player, settings) == count })
+}
+
 pub fn arrange(score: Score) -> List<Part> {
   // A score is only refused for a mistake in timing, which is reported at its place.
   claim succeeds
@@ -66,6 +80,7 @@ pub fn arrange(score: Score) -> List<Part> {
     result.size == score.players.size and every at, player in score.players {
       result[at].is_faithful_to(player, score.settings)
         and result[at].bars.size == result[0].bars.size
+        and is_longest(result[at].bars.size, score.players, score.settings)
     }
   }
 
@@ -76,6 +91,8 @@ pub fn arrange(score: Score) -> List<Part> {
     invariant every earlier in score.players[..at] {
       keeps_time(earlier.melody, score.settings.cycle)
     }
+
+    invariant is_longest(bar_count.value(), score.players[..at], score.settings)
 
     timeline = Timeline.new(player.melody, score.settings.cycle) catch mistake {
       fail mistake.place.mistake("{player.name}: {mistake.message}")
@@ -101,6 +118,7 @@ pub fn arrange(score: Score) -> List<Part> {
 
 fn Part.new(player: Player, settings: Settings, take timeline: Timeline, bar_count: Nat) -> Part {
   proved require timeline.lays_out(player.melody)
+  proved require bars_for(player, settings) <= bar_count.value()
   claim result.bars.size == bar_count.value()
   claim result.is_faithful_to(player, settings)
 

@@ -129,19 +129,24 @@ fn Timeline.add_silence(edit self, ticks: Nat) {
 }
 
 // Counts a bar that's only begun.
+pub spec fn bars_needed(ticks: Int, ticks_per_beat: Positive, cycle: Cycle) -> Int {
+  ticks.ceil_div(cycle.bar_ticks(ticks_per_beat))
+}
+
 pub fn Timeline.bar_count(self, cycle: Cycle) -> Nat {
+  claim result.value() == bars_needed(@ticks.value(), @ticks_per_beat, cycle)
+
   end = cycle.position(@ticks, @ticks_per_beat)
   if end.is_on_bar_line() { end.bars } else { end.bars.add(whole(1)) }
 }
 
 // Adds silence until the timeline lasts this many beats.
 pub fn Timeline.fill_to(edit self, beats: Nat) {
+  proved require @ticks.value() <= beats.value() * @ticks_per_beat.value()
   claim @ticks.value() == beats.value() * @ticks_per_beat.value()
   claim @ticks.value() >= (old @ticks).value()
   claim intended(@sounds)
     == with_silence(intended(old @sounds), @ticks.value() - (old @ticks).value())
 
-  silence =
-    beats.mul(@ticks_per_beat).checked_sub(@ticks) else panic("no part is longer than the score")
-  @add_silence(silence)
+  @add_silence(fraction.subtract(beats.mul(@ticks_per_beat), @ticks))
 }
