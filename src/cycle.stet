@@ -59,6 +59,15 @@ pub fn Position.is_on_bar_line(self) -> Bool {
 
 pub Position is Shown {
   fn text(self) -> Text {
+    // Musicians count bars and beats from 1.
+    spec counted =
+      "bar ".bytes + decimal(@bars.value() + 1) + ", beat ".bytes + decimal(@beats.value() + 1)
+    claim if @within_beat.numerator.value() == 0 {
+      result.bytes == counted
+    } else {
+      result.bytes == counted + " + {@within_beat}".bytes
+    }
+
     beat = "bar {@bars.add(whole(1))}, beat {@beats.add(whole(1))}"
     if @within_beat.numerator.is_zero() { beat } else { "{beat} + {@within_beat}" }
   }

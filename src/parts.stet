@@ -38,18 +38,18 @@ pub fn Part.is_in_range(self, note: Note) -> Bool {
 }
 
 // With its ties added up, the part is this player's melody, and then silence to its last bar line.
-// It lists just the notes that are out of range.
+// It lists just the notes that are out of range, each at its bar and beat.
 spec fn Part.is_faithful_to(self, player: Player, settings: Settings) -> Bool {
   ticks = @bars.size * settings.cycle.groups.sum() * @ticks_per_beat.value()
   silence = ticks - phrase.total_ticks(player.melody.events)
+  strays = notes_outside(meaning(player.melody.events), settings.home, player.instrument.range)
   @name == player.name
     and @instrument == player.instrument
     and @settings == settings
     and @ticks_per_beat == player.melody.ticks_per_beat
     and silence >= 0
     and heard(pieces_in(beats_in(@bars))) == with_silence(meaning(player.melody.events), silence)
-    and @outliers.map(outlier => outlier.note)
-      == notes_outside(meaning(player.melody.events), settings.home, player.instrument.range)
+    and outliers.reports(@outliers, strays, settings.cycle, @ticks_per_beat)
 }
 
 spec fn bars_for(player: Player, settings: Settings) -> Int {
