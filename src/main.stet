@@ -70,6 +70,8 @@ fn save_parts(chosen: [Part], folder: Path, score_path: Path) {
 
 fn report_outliers(options: Options, written: [Part]) -> Outcome {
   claim (result == :done) == every part in written { part.outliers.is_empty() }
+  claim result is :done | :out_of_range
+  claim report_at.calls.size == written.sum(part => part.outliers.size)
 
   for part in written {
     for outlier in part.outliers {
@@ -81,6 +83,12 @@ fn report_outliers(options: Options, written: [Part]) -> Outcome {
 }
 
 fn run(options: Options) -> Outcome {
+  // A run that makes parts always ends with the range reports, which decide its outcome.
+  claim if succeeds { last report_outliers returned outcome and outcome == result }
+  claim before report_outliers(_, written) {
+    options.player is not none or (last parts.arrange returned all and identical(all, written))
+  }
+
   arranged = parts.arrange(score.parse(read_score(options)))
   chosen = if options.player is some(name) { only_player(arranged, name) } else { arranged }
   if options.out is some(folder) {

@@ -33,7 +33,14 @@ pub fn Part.written(self, note: Note) -> Pitch {
   @written_home.raised_by(note.above_home)
 }
 
+pub spec fn Part.can_play(self, note: Note) -> Bool {
+  key = piano_key(@settings.home) + note.above_home.semitones
+  piano_key(@instrument.range.lowest) <= key <= piano_key(@instrument.range.highest)
+}
+
 pub fn Part.is_in_range(self, note: Note) -> Bool {
+  claim result == @can_play(note)
+
   @instrument.range.side_of(@settings.sounding(note)) is none
 }
 

@@ -67,6 +67,14 @@ fn beat_text(part: Part, beat: Beat) -> Text {
 }
 
 fn piece_text(part: Part, piece: Piece) -> Text {
+  claim result.has('!') == (piece.note is some(note) and not part.can_play(note))
+  claim result.has('~') == (piece.note is not none and piece.continues)
+  claim if piece.note is some(note) {
+    result.starts_with("{part.written(note)}")
+  } else {
+    result.starts_with("r")
+  }
+
   share = Fraction { numerator: piece.ticks, denominator: part.ticks_per_beat }
   length = if piece.ticks == part.ticks_per_beat { "" } else { ":{share}" }
   note = piece.note else return "r{length}"
@@ -77,6 +85,8 @@ fn piece_text(part: Part, piece: Piece) -> Text {
 
 // Tells the arranger where to find the note on the sheet, and what's wrong with it.
 pub fn describe_outlier(part: Part, outlier: Outlier) -> Text {
+  claim result.starts_with("{part.name}, {outlier.position}: ")
+
   sounding = part.settings.sounding(outlier.note)
   written = part.written(outlier.note)
   note = if written == sounding { "{sounding}" } else { "{sounding} (written {written})" }
