@@ -8,10 +8,24 @@ pub data Fraction { numerator: Nat, denominator: Positive }
 
 pub Fraction is Shown {
   fn text(self) -> Text {
-    common = @numerator.gcd(@denominator)
-    numerator = divide_exactly(@numerator, common)
-    if common == @denominator { return "{numerator}" }
-    "{numerator}/{divide_exactly(@denominator, common)}"
+    spec top = decimal(@reduced().numerator.value())
+    spec bottom = decimal(@reduced().denominator.value())
+    claim result.bytes
+      == if @reduced().denominator.value() == 1 { top } else { top + "/".bytes + bottom }
+
+    Fraction { numerator, denominator } = @reduced()
+    if denominator == whole(1) { "{numerator}" } else { "{numerator}/{denominator}" }
+  }
+}
+
+fn Fraction.reduced(self) -> Fraction {
+  claim result.numerator.value() * @denominator.value()
+    == @numerator.value() * result.denominator.value()
+
+  common = @numerator.gcd(@denominator)
+  Fraction {
+    numerator: divide_exactly(@numerator, common),
+    denominator: divide_exactly(@denominator, common),
   }
 }
 

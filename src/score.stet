@@ -2,7 +2,7 @@
 import unicode
 import ./cycle { BeatCount, Cycle }
 import ./instrument { Instrument, Range, Transposition }
-import ./phrase { Note, Phrase }
+import ./phrase { Note, Phrase, end_to_end, is_same_music }
 import ./pitch { Pitch, piano_key, staff_position }
 import ./scale { Scale, Step }
 import ./shorthand { Context }
@@ -193,7 +193,24 @@ fn parse_range(edit line: Line) -> DeclaredRange {
   if line.eat("written") { :written(range) } else { :sounding(range) }
 }
 
+// The range has the same sound at each end as the one that was declared.
+spec fn DeclaredRange.sounds_as(self, range: Range, transposition: Transposition) -> Bool {
+  match self {
+    :sounding(sounding) => range == sounding
+    :written(written) => piano_key(range.lowest) == transposition.key_heard(written.lowest)
+      and piano_key(range.highest) == transposition.key_heard(written.highest)
+  }
+}
+
 fn Draft.finish(self) -> Player {
+  claim succeeds == (@range is not none)
+  claim if succeeds { is_same_music(result.melody.timed(), end_to_end(@passages)) }
+  claim if succeeds {
+    result.instrument.transposition == (@transposition else instrument.concert_pitch)
+      and @range is some(declared)
+      and declared.sounds_as(result.instrument.range, result.instrument.transposition)
+  }
+
   transposition = @transposition else instrument.concert_pitch
   declared = @range else fail @place.mistake("{@name} needs a range, as in `range C4 to C7`")
   range = match declared {

@@ -75,6 +75,14 @@ fn piece_text(part: Part, piece: Piece) -> Text {
     result.starts_with("r")
   }
 
+  // A piece that isn't a whole beat ends with its exact share of one, and then any tie.
+  spec shown = ":{Fraction { numerator: piece.ticks, denominator: part.ticks_per_beat }}".bytes
+  claim if piece.ticks == part.ticks_per_beat {
+    not result.has(':')
+  } else {
+    result.ends_with(shown) or result.ends_with(shown + "~".bytes)
+  }
+
   share = Fraction { numerator: piece.ticks, denominator: part.ticks_per_beat }
   length = if piece.ticks == part.ticks_per_beat { "" } else { ":{share}" }
   note = piece.note else return "r{length}"
