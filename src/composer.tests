@@ -1,0 +1,176 @@
+// Makes up scores whose meaning is known, for the read-back test.
+import random
+import ./model { Action, Ratio, Stroke, Tone, major, ratio, tone_of, total }
+
+// The scale's steps are counted from the home note.
+pub data Setup { home: Tone, scale: List<Tone>, groups: List<Int> }
+
+// The instrument sounds `shift` above what's written. Its range is as it sounds.
+pub data Musician { name: Text, shift: Tone, lowest: Tone, highest: Tone, strokes: List<Stroke> }
+
+pub data Composition { text: Text, setup: Setup, musicians: List<Musician> }
+
+// Each method adds to the end of the score, and returns what that means.
+type Composer { rng: random.Rng, setup: Setup, lines: List<Text> = [] }
+
+const homes = ["C4", "C#4", "Eb4", "F#3", "G#3", "Ab3", "B3", "Cb4"]
+const written_examples = ["C4", "C4", "D4", "F#4"]
+const sounding_examples = ["C4", "C5", "Bb3", "A3", "F3", "Eb3", "Eb4", "Bb2"]
+const lowest_notes = ["C1", "E3", "G3", "B#3", "Db4"]
+const highest_notes = ["F#4", "Cb5", "G5", "C9"]
+const accidentals: List<(Text, Int)> = [("bb", -2), ("b", -1), ("n", 0), ("#", 1), ("##", 2)]
+
+pub fn compose(seed: u64) -> Composition {
+  var rng = random.new(seed)
+  setup = Setup {
+    home: tone_of(homes[rng.below(homes.size)]),
+    scale: invent_scale(edit rng),
+    groups: List.filled_by(1 + rng.below(3), _ => 1 + rng.below(7)),
+  }
+
+  var composer = Composer { rng, setup }
+  composer.settings()
+  musicians: List<Musician> = [composer.musician("Soloist")]
+  Composition { text: composer.lines.join("\n"), setup, musicians }
+}
+
+fn invent_scale(edit rng: random.Rng) -> List<Tone> {
+  always_kept = rng.below(7)
+  var scale = List<Tone>()
+  for letters in 0..7 {
+    if letters != always_kept and rng.below(5) == 0 { continue }
+    sharps = [-2, -1, -1, 0, 0, 0, 0, 1, 2][rng.below(9)]
+    scale.push(Tone { letters, semitones: major[letters] + sharps })
+  }
+
+  scale
+}
+
+fn Composer.one_in(edit self, count: Int) -> Bool { @rng.below(count) == 0 }
+
+fn Composer.pitch_among(edit self, names: [Str]) -> Tone { tone_of(names[@rng.below(names.size)]) }
+
+fn Composer.write(edit self, text: Str) { @lines[@lines.size - 1].add(text) }
+
+fn Composer.settings(edit self) {
+  @lines.push("home {@setup.home}")
+  @lines.push("cycle {@setup.groups.map(group => "{group}").join("+")}")
+  steps = @setup.scale.map(step => {
+    sharps = step.semitones - major[step.letters]
+    "{"#".repeat(sharps)}{"b".repeat(-sharps)}{step.letters + 1}"
+  })
+
+  @lines.push("scale {steps.join(" ")}")
+}
+
+fn Composer.musician(edit self, name: Str) -> Musician {
+  @lines.push("player {name}")
+  var shift = Tone { letters: 0, semitones: 0 }
+  if not @one_in(5) {
+    (written, sounds) = (@pitch_among(written_examples), @pitch_among(sounding_examples))
+    @lines.push("  written {written} sounds {sounds}")
+    shift = sounds.minus(written)
+  }
+
+  var lowest = @pitch_among(lowest_notes), highest = @pitch_among(highest_notes)
+  @lines.push("  range {lowest} to {highest}")
+  if @one_in(2) {
+    @write(" written")
+    lowest = lowest.plus(shift)
+    highest = highest.plus(shift)
+  }
+
+  Musician { name, shift, lowest, highest, strokes: @melody() }
+}
+
+fn Composer.melody(edit self) -> List<Stroke> {
+  @lines.push("  play ")
+  @one_beat("0", :rest) + @items(2)
+}
+
+fn Composer.one_beat(edit self, text: Str, action: Action) -> List<Stroke> {
+  place = "{@lines.size}:{@lines[@lines.size - 1].size + 1}"
+  @write(text)
+  [Stroke { action, beats: ratio(1), place }]
+}
+
+fn Composer.items(edit self, depth: Int) -> List<Stroke> {
+  var strokes = List<Stroke>()
+  for _ in 0..=@rng.below(4) {
+    @write(" ")
+    var item = @item(depth)
+    for _ in 0..@rng.below(3) { @add_suffix(edit item) }
+    strokes += item
+  }
+
+  strokes
+}
+
+fn Composer.item(edit self, depth: Int) -> List<Stroke> {
+  match @rng.below(if depth == 0 { 5 } else { 9 }) {
+    0 => @one_beat("0", :rest)
+    1 => @one_beat(if @one_in(2) { "-" } else { "," }, :hold)
+    2 | 3 => {
+      step = @setup.scale[@rng.below(@setup.scale.size)]
+      @one_beat("{step.letters + 1}", :press(step))
+    }
+    4 => {
+      letters = @rng.below(7)
+      (sign, sharps) = accidentals[@rng.below(accidentals.size)]
+      @one_beat("{sign}{letters + 1}", :press(Tone { letters, semitones: major[letters] + sharps }))
+    }
+    5 | 6 => @group("(", depth, ")")
+    else => {
+      var group = @group("[", depth, "]")
+      fit(edit group, ratio(1))
+      group
+    }
+  }
+}
+
+fn Composer.group(edit self, opening: Str, depth: Int, closing: Str) -> List<Stroke> {
+  @write(opening)
+  strokes = @items(depth - 1)
+  @write(closing)
+  strokes
+}
+
+fn Composer.add_suffix(edit self, edit item: List<Stroke>) {
+  (top, bottom) = (1 + @rng.below(5), 1 + @rng.below(3))
+  match @rng.below(5) {
+    0 => {
+      @write("'")
+      shift(edit item, Tone { letters: 7, semitones: 12 })
+    }
+    1 => {
+      @write("_")
+      shift(edit item, Tone { letters: -7, semitones: -12 })
+    }
+    2 => {
+      @write("*{bottom}")
+      item = item.repeat(bottom)
+    }
+    3 => {
+      @write("@{top}/{bottom}")
+      speed_up(edit item, ratio(top, bottom))
+    }
+    else => {
+      @write(":{top}/{bottom}")
+      fit(edit item, ratio(top, bottom))
+    }
+  }
+}
+
+fn speed_up(edit strokes: List<Stroke>, speed: Ratio) {
+  for edit stroke in strokes { stroke.beats = stroke.beats.over(speed) }
+}
+
+fn fit(edit strokes: List<Stroke>, beats: Ratio) {
+  speed_up(edit strokes, total(strokes).over(beats))
+}
+
+fn shift(edit strokes: List<Stroke>, distance: Tone) {
+  for edit stroke in strokes {
+    if stroke.action is :press(tone) { stroke.action = :press(tone.plus(distance)) }
+  }
+}
