@@ -11,7 +11,12 @@ pub data Musician { name: Text, shift: Tone, lowest: Tone, highest: Tone, stroke
 pub data Composition { text: Text, setup: Setup, musicians: List<Musician> }
 
 // Each method adds to the end of the score, and returns what that means.
-type Composer { rng: random.Rng, setup: Setup, lines: List<Text> = [] }
+type Composer {
+  rng: random.Rng,
+  setup: Setup,
+  lines: List<Text> = [],
+  phrases: List<List<Stroke>> = [],  // The first is named theme0.
+}
 
 const homes = ["C4", "C#4", "Eb4", "F#3", "G#3", "Ab3", "B3", "Cb4"]
 const written_examples = ["C4", "C4", "D4", "F#4"]
@@ -30,7 +35,7 @@ pub fn compose(seed: u64) -> Composition {
 
   var composer = Composer { rng, setup }
   composer.settings()
-  musicians: List<Musician> = [composer.musician("Soloist")]
+  musicians = List.filled_by(1 + composer.rng.below(3), at => composer.musician("Violin {at + 1}"))
   Composition { text: composer.lines.join("\n"), setup, musicians }
 }
 
@@ -64,6 +69,7 @@ fn Composer.settings(edit self) {
 }
 
 fn Composer.musician(edit self, name: Str) -> Musician {
+  if @one_in(2) { @define_phrase() }
   @lines.push("player {name}")
   var shift = Tone { letters: 0, semitones: 0 }
   if not @one_in(5) {
@@ -83,15 +89,37 @@ fn Composer.musician(edit self, name: Str) -> Musician {
   Musician { name, shift, lowest, highest, strokes: @melody() }
 }
 
+fn Composer.define_phrase(edit self) {
+  @lines.push("phrase theme{@phrases.size} =")
+  strokes = @items(1)
+  @phrases.push(strokes)
+}
+
+// There may be no `play` line. Any but the first may begin with a hold.
 fn Composer.melody(edit self) -> List<Stroke> {
-  @lines.push("  play ")
-  @one_beat("0", :rest) + @items(2)
+  var strokes = List<Stroke>()
+  for line in 0..@rng.below(4) {
+    if @one_in(4) { @define_phrase() }
+    @lines.push("  play ")
+    if line == 0 {
+      strokes += if @one_in(2) { @one_beat("0", :rest) } else { @bare_step() }
+    }
+
+    strokes += @items(2)
+  }
+
+  strokes
 }
 
 fn Composer.one_beat(edit self, text: Str, action: Action) -> List<Stroke> {
   place = "{@lines.size}:{@lines[@lines.size - 1].size + 1}"
   @write(text)
   [Stroke { action, beats: ratio(1), place }]
+}
+
+fn Composer.bare_step(edit self) -> List<Stroke> {
+  step = @setup.scale[@rng.below(@setup.scale.size)]
+  @one_beat("{step.letters + 1}", :press(step))
 }
 
 fn Composer.items(edit self, depth: Int) -> List<Stroke> {
@@ -110,10 +138,12 @@ fn Composer.item(edit self, depth: Int) -> List<Stroke> {
   match @rng.below(if depth == 0 { 5 } else { 9 }) {
     0 => @one_beat("0", :rest)
     1 => @one_beat(if @one_in(2) { "-" } else { "," }, :hold)
-    2 | 3 => {
-      step = @setup.scale[@rng.below(@setup.scale.size)]
-      @one_beat("{step.letters + 1}", :press(step))
+    2 if not @phrases.is_empty() and depth > 0 => {
+      chosen = @rng.below(@phrases.size)
+      @write("theme{chosen}")
+      @phrases[chosen]
     }
+    2 | 3 => @bare_step()
     4 => {
       letters = @rng.below(7)
       (sign, sharps) = accidentals[@rng.below(accidentals.size)]
@@ -137,7 +167,7 @@ fn Composer.group(edit self, opening: Str, depth: Int, closing: Str) -> List<Str
 
 fn Composer.add_suffix(edit self, edit item: List<Stroke>) {
   (top, bottom) = (1 + @rng.below(5), 1 + @rng.below(3))
-  match @rng.below(5) {
+  match @rng.below(6) {
     0 => {
       @write("'")
       shift(edit item, Tone { letters: 7, semitones: 12 })
@@ -153,6 +183,10 @@ fn Composer.add_suffix(edit self, edit item: List<Stroke>) {
     3 => {
       @write("@{top}/{bottom}")
       speed_up(edit item, ratio(top, bottom))
+    }
+    4 => {
+      @write(":{top}/{bottom} {if top == 1 { "bar" } else { "bars" }}")
+      fit(edit item, ratio(top * @setup.groups.sum(), bottom))
     }
     else => {
       @write(":{top}/{bottom}")

@@ -121,6 +121,7 @@ fn expect_parts(meant: Composition, sheets: [Text], reports: [Text]) {
     bar_count = reader.read_bars(sheets[at])
     expect bar_count == bars_needed
 
+    // Each note starts at its own time, so the players come back in together after any silence.
     notes = perform(musician.strokes)
     expect perform(reader.strokes) == notes.map(note => Played { ..note, place: "" })
 
@@ -132,7 +133,7 @@ fn expect_parts(meant: Composition, sheets: [Text], reports: [Text]) {
   expect reports == reports_due
 }
 
-test "a player who reads the part plays what the arranger meant" (seed: u64) {
+test "players who read their parts play what the arranger meant" (seed: u64) {
   meant = compose(seed)
   arranged = parts.arrange(score.parse(meant.text))
   reports = arranged.flat_map(part => part.outliers.map(outlier => {
