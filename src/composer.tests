@@ -14,6 +14,7 @@ pub data Composition { text: Text, setup: Setup, musicians: List<Musician> }
 type Composer {
   rng: random.Rng,
   setup: Setup,
+  is_careless: Bool,  // Puts bar checks anywhere, and may begin a part with a hold.
   lines: List<Text> = [],
   phrases: List<List<Stroke>> = [],  // The first is named theme0.
 }
@@ -33,7 +34,8 @@ pub fn compose(seed: u64) -> Composition {
     groups: List.filled_by(1 + rng.below(3), _ => 1 + rng.below(7)),
   }
 
-  var composer = Composer { rng, setup }
+  is_careless = rng.below(4) == 0
+  var composer = Composer { rng, setup, is_careless }
   composer.settings()
   musicians = List.filled_by(1 + composer.rng.below(3), at => composer.musician("Violin {at + 1}"))
   Composition { text: composer.lines.join("\n"), setup, musicians }
@@ -101,14 +103,41 @@ fn Composer.melody(edit self) -> List<Stroke> {
   for line in 0..@rng.below(4) {
     if @one_in(4) { @define_phrase() }
     @lines.push("  play ")
-    if line == 0 {
+    if line == 0 and not @is_careless {
       strokes += if @one_in(2) { @one_beat("0", :rest) } else { @bare_step() }
     }
 
     strokes += @items(2)
+    if @one_in(2) { strokes += @finish_bar(total(strokes)) }
   }
 
   strokes
+}
+
+// Rests or holds up to the next bar line, and checks it. Some checked bars may follow.
+fn Composer.finish_bar(edit self, elapsed: Ratio) -> List<Stroke> {
+  beats_per_bar = @setup.groups.sum()
+  gap = ratio((elapsed.floor() / beats_per_bar + 1) * beats_per_bar).minus(elapsed)
+  @write(" ")
+  var strokes = if @one_in(2) { @one_beat("0", :rest) } else { @one_beat("-", :hold) }
+  @write(":{gap}")
+  fit(edit strokes, gap)
+  strokes += @bar_check()
+  if @one_in(2) { return strokes }
+
+  // A check inside a group is carried through its change of speed, and its repeat.
+  @write(" (")
+  var repeated = @group("(", 1, "):3 bars")
+  fit(edit repeated, ratio(3 * beats_per_bar))
+  repeated += @bar_check()
+  @write(")@3/2*2")
+  speed_up(edit repeated, ratio(3, 2))
+  strokes + repeated.repeat(2)
+}
+
+fn Composer.bar_check(edit self) -> List<Stroke> {
+  @write(" ")
+  @one_beat("|", :bar_check).map(stroke => Stroke { ..stroke, beats: ratio(0) })
 }
 
 fn Composer.one_beat(edit self, text: Str, action: Action) -> List<Stroke> {
@@ -129,6 +158,7 @@ fn Composer.items(edit self, depth: Int) -> List<Stroke> {
     var item = @item(depth)
     for _ in 0..@rng.below(3) { @add_suffix(edit item) }
     strokes += item
+    if @is_careless and @one_in(16) { strokes += @bar_check() }
   }
 
   strokes

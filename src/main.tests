@@ -2,6 +2,8 @@
 import server/scenarios {
   CommandResult, check_concurrent, read_file, run_command, start_command, write_file,
 }
+import ./composer
+import ./sight_reading
 
 const duet = """
   home C4
@@ -138,6 +140,11 @@ test "a reader that goes away ends the tool with 141" with scenarios {
     process.close_output()
     expect process.wait_for_exit(1m) == 141
   })
+}
+
+test "players who read their parts play what the arranger meant" (seed: u64) with scenarios {
+  meant = composer.compose(seed)
+  with_tool(() => sight_reading.expect_faithful(meant, run_command("", input: meant.text)))
 }
 
 const example: [u8] = embed "../examples/rain.score"

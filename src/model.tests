@@ -90,7 +90,7 @@ pub Tone is Shown {
 }
 
 // A press is counted from the home note.
-pub type Action = press(Tone) | rest | hold
+pub type Action = press(Tone) | rest | hold | bar_check
 
 // The place is its line and column in the score, as in "7:15". It's empty if that isn't known.
 pub data Stroke { action: Action, beats: Ratio, place: Text = "" }
@@ -111,7 +111,7 @@ pub fn perform(strokes: [Stroke]) -> List<Played> {
       played.push(Played { above_home, start: now, end, place: stroke.place })
     }
 
-    if stroke.action is not :hold { is_sounding = stroke.action is :press(_) }
+    if stroke.action is not :hold | :bar_check { is_sounding = stroke.action is :press(_) }
     if is_sounding { played[played.size - 1].end = end }
     now = end
   }

@@ -1,10 +1,8 @@
 // Reads the parts of a made-up score back as their players would, and its range reports as the
 // arranger would. This covers the parser and the printer, which the proofs mostly leave out.
-import ./composer { Composition, Musician, Setup, compose }
+import server/scenarios { CommandResult }
+import ./composer { Composition, Musician, Setup }
 import ./model { Played, Ratio, Stroke, Tone, number, perform, ratio, tone_of, total }
-import ./parts
-import ./score
-import ./sheet
 
 // Returns none for a note that the musician can play.
 fn side_of(above_home: Tone, musician: Musician, setup: Setup) -> Str? {
@@ -98,12 +96,35 @@ fn Reader.read_bars(edit self, text: Str) -> Int {
   bars_read
 }
 
+fn position_at(elapsed: Ratio, setup: Setup) -> Text {
+  (beats, beats_per_bar) = (elapsed.floor(), setup.groups.sum())
+  late = if elapsed.is_whole() { "" } else { " + {elapsed.minus(ratio(beats))}" }
+  "bar {beats / beats_per_bar + 1}, beat {beats % beats_per_bar + 1}{late}"
+}
+
+// Returns none if the musician's bar checks and holds are all in order.
+fn mistake_due(musician: Musician, setup: Setup) -> Text? {
+  var now = ratio(0)
+  for stroke in musician.strokes {
+    culprit = "{stroke.place}: {musician.name}"
+    if stroke.action is :hold and now == ratio(0) {
+      return "{culprit}: there's no note or rest before this hold"
+    }
+
+    if stroke.action is :bar_check and not now.over(ratio(setup.groups.sum())).is_whole() {
+      return "{culprit}: this `|` falls at {position_at(now, setup)}, and not on a bar line"
+    }
+
+    now = now.plus(stroke.beats)
+  }
+
+  none
+}
+
 // Returns none for a note that's in range.
 fn Reader.report_due(self, note: Played) -> Text? {
   side = try side_of(note.above_home, @musician, @setup)
-  (beats, beats_per_bar) = (note.start.floor(), @setup.groups.sum())
-  late = if note.start.is_whole() { "" } else { " + {note.start.minus(ratio(beats))}" }
-  position = "bar {beats / beats_per_bar + 1}, beat {beats % beats_per_bar + 1}{late}"
+  position = position_at(note.start, @setup)
   (sounding, written) = (@setup.home.plus(note.above_home), @written_home.plus(note.above_home))
   pitch = if written == sounding { "{sounding}" } else { "{sounding} (written {written})" }
   range = "the sounding range, {@musician.lowest} to {@musician.highest}"
@@ -133,13 +154,16 @@ fn expect_parts(meant: Composition, sheets: [Text], reports: [Text]) {
   expect reports == reports_due
 }
 
-test "players who read their parts play what the arranger meant" (seed: u64) {
-  meant = compose(seed)
-  arranged = parts.arrange(score.parse(meant.text))
-  reports = arranged.flat_map(part => part.outliers.map(outlier => {
-    place = outlier.note.place
-    "{place.line}:{place.column}: {sheet.describe_outlier(part, outlier)}"
-  }))
+// Judges a run of the command that was given the score on standard input.
+pub fn expect_faithful(meant: Composition, run: CommandResult) {
+  mistakes = meant.musicians.filter_map(musician => mistake_due(musician, meant.setup))
+  if mistakes.first() is some(first) {
+    expect run == CommandResult { exit_code: 1, stderr: "<stdin>:{first}\n" }
+    return
+  }
 
-  expect_parts(meant, arranged.map(sheet.render), reports)
+  sheets = run.stdout.split_text("Violin ").list()[1..].map(rest => "Violin {rest}")
+  reports: List<Text> = run.stderr.lines().map(line => line.trim_prefix("<stdin>:"))
+  expect_parts(meant, sheets, reports)
+  expect run.exit_code == if reports.is_empty() { 0 } else { 3 }
 }
