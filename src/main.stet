@@ -51,11 +51,15 @@ fn only_player(arranged: [Part], name: Str) -> List<Part> {
 // A player who doubles may be called "Flute/Piccolo".
 fn file_name(part: Part) -> Text { "{part.name.replace("/", "-")}.txt" }
 
-// Checks every name before it saves anything.
-fn save_parts(chosen: [Part], folder: Path, score_path: Path) {
+// Checks every name before it saves anything. A part that wasn't chosen counts too, since an
+// earlier run may have saved it.
+fn save_parts(chosen: [Part], all_names: [Text], folder: Path, score_path: Path) {
+  wanted = Set.of(chosen.map(part => unicode.name_key(file_name(part))))
   var taken = Set<Text>()
-  for name in chosen.map(file_name) {
-    if not taken.add(unicode.name_key(name)) {
+  for name in all_names {
+    key = unicode.name_key(name)
+    if not wanted.has(key) { continue }
+    if not taken.add(key) {
       fail Refusal { message: "two parts would both be saved as {name}" }
     }
 
@@ -90,9 +94,11 @@ fn run(options: Options) -> Outcome {
   }
 
   arranged = parts.arrange(score.parse(read_score(options)))
+  all_names = arranged.map(file_name)
   chosen = if options.player is some(name) { only_player(arranged, name) } else { arranged }
   if options.out is some(folder) {
-    save_parts(chosen, folder.path(), options.file?.path() else panic("--out needs a SCORE"))
+    score_path = options.file?.path() else panic("--out needs a SCORE")
+    save_parts(chosen, all_names, folder.path(), score_path)
   } else {
     io.with_stdout(add => add(chosen.map(sheet.render).join("\n\n")))
   }

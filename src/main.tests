@@ -94,11 +94,46 @@ test "one player's part can be picked out" with scenarios {
   })
 }
 
+test "one player's part has the whole score's bars, and only its own reports" with scenarios {
+  with_tool(() => {
+    write_file("wide", "{duet} 1___ 0:2 bars")
+    expect run_command("wide -p Flute") == CommandResult {
+      stdout: flute_part().replace("1 | C4 E4 |", "  1 | C4 E4 |\n2-3 | rest 2 bars |"),
+    }
+
+    horn = run_command("wide -p Horn")
+    expect horn.exit_code == 3 and horn.stderr == run_command("wide").stderr
+  })
+}
+
+test "a mistake in any part stops every part from being printed or saved" with scenarios {
+  with_tool(() => {
+    write_file("bad", "{duet} |")
+    expect run_command(each("bad -p Flute", "bad -o out", "bad -p Flute -o out")) == CommandResult {
+      exit_code: 1,
+      stderr: "bad:10:11: Horn: this `|` falls at bar 1, beat 2, and not on a bar line\n",
+    }
+
+    expect read_file("out/Flute.txt") is none
+  })
+}
+
 test "each part can be saved in a file of its own" with scenarios {
   with_tool(() => {
     expect run_command("duet --out reel/4") == CommandResult {}
     expect read_file("reel/4/Flute.txt") == flute_part()
     expect read_file("reel/4/Horn.txt") == horn_part()
+  })
+}
+
+test "saving replaces earlier parts, and leaves other files alone" with scenarios {
+  with_tool(() => {
+    for name in ["Flute", "Horn", "Oboe"] { write_file("{name}.txt", "earlier") }
+    expect run_command("duet -o . -p Horn") == CommandResult {}
+    expect read_file("Horn.txt") == horn_part() and read_file("Flute.txt") == "earlier"
+
+    expect run_command("duet -o .") == CommandResult {}
+    expect read_file("Flute.txt") == flute_part() and read_file("Oboe.txt") == "earlier"
   })
 }
 
@@ -127,6 +162,18 @@ test "a part never replaces the score, or another part" with scenarios {
 
     write_file("twins", duet.replace("Flute", "a/b").replace("Horn", "A-B"))
     expect run_command("twins -o .") == refused("two parts would both be saved as A-B.txt")
+  })
+}
+
+test "one player's part never replaces another's" with scenarios {
+  with_tool(() => {
+    twins = duet.replace("Flute", "a/b").replace("Horn", "a-b")
+    write_file("twins", "{twins}\nplayer Oboe\nrange C4 to C6")
+    write_file("a-b.txt", "earlier")
+    expect run_command("twins -o . -p {each("a/b", "a-b")}")
+      == refused("two parts would both be saved as a-b.txt")
+    expect read_file("a-b.txt") == "earlier"
+    expect run_command("twins -o . -p Oboe") == CommandResult {}
   })
 }
 
