@@ -77,7 +77,11 @@ pub fn Pitch.note_name(self) -> Text {
 }
 
 pub Pitch is Shown {
-  fn text(self) -> Text { "{@note_name()}{@octave}" }
+  fn text(self) -> Text {
+    claim result.bytes == @note_name().bytes + signed_decimal(@octave)
+
+    "{@note_name()}{@octave}"
+  }
 }
 
 pub table parse_accidental(text: Str) -> Int? {

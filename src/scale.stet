@@ -15,6 +15,12 @@ pub spec fn Step.stands_for(self, interval: Interval) -> Bool {
 }
 
 pub fn Step.parse(text: Str) -> Step? {
+  claim if result is some(step) {
+    text.bytes.last() == some(u8('0' + step.number))
+      and (step.accidental is none) == (text.size == 1)
+      and (step.accidental else 0) == text.bytes.count_of('#') - text.bytes.count_of('b')
+  }
+
   number = try StepNumber.of(try (try text.bytes.last()).to_digit(10))
   sign = try text.slice(0, text.size - 1)
   if sign.is_empty() { return Step { number, accidental: none } }
