@@ -11,6 +11,10 @@ SPEC.md is a brief, so these were decided without the owner.
 - **Does a note out of range stop the parts?** No. It's printed where it was put, marked and
   reported, and the command ends with an exit code of its own.
 - **May the home note, the scale or the cycle change within a piece?** No. A score has one of each.
+- **Should a score have a largest size?** It has none. So a slip such as `0*42949672` can use up
+  the memory, in place of getting a message about its line.
+- **Should a key ever be respelled to E#, B#, Cb or Fb?** Yes, if that saves accidentals. Kanakangi
+  on a written F has seven flats, so it's printed on E#, with five sharps.
 
 ## Rules that must always hold
 1. Every bar adds up to exactly the beats of the cycle. Nothing is rounded.
@@ -23,8 +27,9 @@ SPEC.md is a brief, so these were decided without the owner.
 ## Other rules
 - A pitch is spelled by its step: step 3 is always two letters above the home note, even if that
   takes a double sharp or flat.
-- A part that's transposed into another key is respelled as a whole if that gives its scale fewer
-  accidentals, as Ab for G#. A part in the arranger's own key keeps his spelling.
+- A part that's transposed into another key is respelled as a whole, one letter up or down, if that
+  gives its scale fewer accidentals, as Ab for G#. A part in the arranger's own key keeps his
+  spelling.
 - A bare step that the scale leaves out is a mistake. With an accidental, as in `n4`, it's played.
 - A hold lengthens whatever is before it, across brackets, phrases and `play` lines. After a rest
   it's more rest, and at the start of a part it's a mistake.
@@ -35,4 +40,5 @@ SPEC.md is a brief, so these were decided without the owner.
 - `--player` reports only that player's notes out of range, but a mistake anywhere still stops it.
 - `--out` replaces earlier parts of the same names, and leaves other files alone, including the
   part of a player who has since been dropped. A `/` in a name becomes `-`. It saves nothing if a
-  part would replace the score or another part, and so it needs the score to be named as a file.
+  part would replace the score or another player's part, even one that `--player` leaves out. So it
+  needs the score to be named as a file.

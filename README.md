@@ -108,23 +108,59 @@ Only memory limits a score. A million notes take about a second and 400 MB.
 
 ## What's proved, and what's tested
 
-These are proved of the parts as they're worked out, before they're turned into text:
+The proofs are of each stage, and say what it gives if it finishes. They don't rule out running out
+of memory.
 
-- Every bar has the cycle's beats, and the pieces in each beat add up to exactly one beat. All the
-  parts have the same number of bars.
-- Adding up the tied pieces gives back the player's melody: the same notes and silences, in order
-  and at their exact lengths, and then only silence.
+**Steps and phrases**
+
+- A step with an accidental is that far from the major scale's. A bare step is as the scale gives
+  it, and is refused just if the scale leaves it out.
+- Joining phrases, or a player's lines, keeps every note, rest, hold and bar check, in order and at
+  its exact length. A repeat is that many exact copies. An octave shift moves each note by whole
+  octaves, and changes nothing else.
 - Squeezing a phrase makes it last exactly the beats asked for, and keeps its proportions. A change
   of speed divides each length exactly.
+
+**Parts,** from the players' melodies up to the point where they're turned into text
+
+- A melody is refused just if a bar check is off a bar line, or a hold has nothing before it. The
+  place that's given is that of the first such mistake in that melody.
+- Every bar has the cycle's beats, and the pieces in each beat add up to exactly one beat. Every
+  part has just the bars that the longest melody needs.
+- Adding up the tied pieces gives back the player's melody: the same notes and silences, in order
+  and at their exact lengths, and then only silence.
 - The pitch that a player reads sounds, on the declared instrument, at the note's interval above
-  the home note.
-- The notes that are listed as out of range are exactly those that sound outside it.
+  the home note, and has the letter that its step calls for, counting from the part's home note.
+  That home note is at most one letter from where the transposition puts it, and keeps the
+  arranger's spelling if the instrument only transposes by octaves, or not at all.
+- The notes that are listed as out of range are exactly those that sound outside it, each with its
+  side, and the bar, beat and part of a beat where it begins. A `written` range is turned into the
+  pitches that it sounds.
 - Counting silences skips no bar, counts none twice and hides no note.
 
-Two facts are checked on every run, and would stop the program if they failed: that a common
-denominator divides exactly, and that no melody is longer than the bars that were counted for it.
+**Text**
 
-The rest is only tested. That's reading the score, finding a step's interval, joining, repeating and
-shifting phrases by octaves, bar checks, choosing a key's spelling, saving, and printing the parts
-and reports, with their bar numbers and `!` marks. The main test makes up thousands of scores, reads
-each printed part back as a player would, and compares that with what the shorthand meant.
+- The text for one piece of a note begins with its written pitch. It has a `!` just if the note is
+  out of range, a `~` just if it's tied, and its exact share of a beat unless it fills one.
+- The text of a range report begins with the player, and the bar and beat, counted from 1.
+- A run that makes all the parts without an error sends as many reports as it has listed notes.
+
+**Checked on every run:** that dividing by a common factor leaves nothing over, as lengths are
+joined or printed. The program would stop if it did.
+
+**Only tested**
+
+- Reading the score: its lines, brackets, suffixes, numbers, pitches and phrase names, and so which
+  of the proved operations is applied to what.
+- Choosing the spelling of a key that has the fewest accidentals, and printing fractions in lowest
+  terms.
+- Laying the pieces out on the sheet, with its heading, brackets, bar numbers and counts of silent
+  bars.
+- The rest of each message, the exit codes, `--player` and saving.
+
+The main test makes up thousands of scores, and runs the command on each. They have any scale, up
+to three players of unequal length, several `play` lines, named phrases, lengths in bars, bar checks
+and both kinds of range. It reads each printed part back as its player would, and compares the
+notes, their spellings and times, the range reports, any mistake in timing and the exit code with
+what the shorthand meant. src/composer.tests writes the scores, and src/sight_reading.tests reads
+the parts.
