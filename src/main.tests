@@ -47,6 +47,14 @@ test "every part is printed, from a file or from standard input" with scenarios 
   })
 }
 
+test "a line that follows a word processor's soft line break isn't lost" with scenarios {
+  with_tool(() => {
+    expected = run_command("duet")
+    expect run_command("", input: duet.replace("Horn\n", "Horn\u{2028}")) == expected
+    expect run_command("", input: duet.replace("1 3", "1 // verse\u{2028}play 3")) == expected
+  })
+}
+
 test "a mistake is reported at its place, and no part is printed" with scenarios {
   with_tool(() => {
     write_file("bad", "{duet} (1")
