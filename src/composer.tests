@@ -25,6 +25,10 @@ const sounding_examples = ["C4", "C5", "Bb3", "A3", "F3", "Eb3", "Eb4", "Bb2"]
 const lowest_notes = ["C1", "E3", "G3", "B#3", "Db4"]
 const highest_notes = ["F#4", "Cb5", "G5", "C9"]
 const accidentals: List<(Text, Int)> = [("bb", -2), ("b", -1), ("n", 0), ("#", 1), ("##", 2)]
+const comments = ["", "", " // softly", "// play 1 2"]
+
+// All those that Unicode says begin a new line.
+const line_endings = ["\n", "\r\n", "\r", "\u{b}", "\u{c}", "\u{85}", "\u{2028}", "\u{2029}"]
 
 pub fn compose(seed: u64) -> Composition {
   var rng = random.new(seed)
@@ -38,7 +42,19 @@ pub fn compose(seed: u64) -> Composition {
   var composer = Composer { rng, setup, is_careless }
   composer.settings()
   musicians = List.filled_by(1 + composer.rng.below(3), at => composer.musician("Violin {at + 1}"))
-  Composition { text: composer.lines.join("\n"), setup, musicians }
+  Composition { text: typed_out(composer.lines, edit composer.rng), setup, musicians }
+}
+
+// Any line may have a comment. Half the scores were pasted together, and mix their line endings.
+fn typed_out(lines: [Text], edit rng: random.Rng) -> Text {
+  ending_count = if rng.below(2) == 0 { 1 } else { line_endings.size }
+  var text = ""
+  for at, line in lines {
+    if at > 0 { text.add(line_endings[rng.below(ending_count)]) }
+    text.add("{line}{comments[rng.below(comments.size)]}")
+  }
+
+  text
 }
 
 fn invent_scale(edit rng: random.Rng) -> List<Tone> {
