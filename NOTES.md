@@ -34,7 +34,8 @@ SPEC.md is a brief, so these were decided without the owner.
 - A hold lengthens whatever is before it, across brackets, phrases and `play` lines. After a rest
   it's more rest, and at the start of a part it's a mistake.
 - Every player starts at bar 1, and needs a range. One with no `play` line rests throughout.
-- Each statement is one line, so a bracket has to close on the line where it opens.
+- Each statement is one line, so a bracket has to close on the line where it opens. Any of
+  Unicode's line breaks ends a line, such as a word processor's soft one, or a page break.
 - A phrase can't be defined twice, or be named `bar`, `bars` or like a step, such as `b2`.
 - Players' names are compared without regard to case, and have to differ.
 - `--player` reports only that player's notes out of range, but a mistake anywhere still stops it.

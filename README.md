@@ -159,8 +159,8 @@ joined or printed. The program would stop if it did.
 - The rest of each message, the exit codes, `--player` and saving.
 
 The main test makes up thousands of scores, and runs the command on each. They have any scale, up
-to three players of unequal length, several `play` lines, named phrases, lengths in bars, bar checks
-and both kinds of range. It reads each printed part back as its player would, and compares the
-notes, their spellings and times, the range reports, any mistake in timing and the exit code with
-what the shorthand meant. src/composer.tests writes the scores, and src/sight_reading.tests reads
-the parts.
+to three players of unequal length, several `play` lines, named phrases, lengths in bars, bar checks,
+both kinds of range, comments and any line endings. It reads each printed part back as its player
+would, and compares the notes, their spellings and times, the range reports, any mistake in timing
+and the exit code with what the shorthand meant. src/composer.tests writes the scores, and
+src/sight_reading.tests reads the parts.

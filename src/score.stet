@@ -23,12 +23,7 @@ pub data Player { name: Text, instrument: Instrument, melody: Phrase }
 pub data Score { settings: Settings, players: List<Player> }
 
 pub fn parse(text: Str) -> Score {
-  var lines = Deque<Line>()
-  for index, content in text.lines() {
-    line = Line.new(index + 1, content)
-    if not line.is_at_end() { lines.push_back(line) }
-  }
-
+  var lines = source.statements(text)
   end = lines.last()?.place() else Place { line: 1, column: 1 }
   settings = parse_settings(edit lines, end)
   players = parse_players(edit lines, settings)

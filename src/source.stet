@@ -25,6 +25,25 @@ fn is_word_char(char: Char) -> Bool {
     or unicode.category(char) is :nonspacing_mark | :spacing_mark
 }
 
+// Besides LF and CR LF. A word processor writes U+2028 or a vertical tab for Shift-Return.
+fn is_other_line_break(char: Char) -> Bool {
+  char is '\r' | '\u{b}' | '\u{c}' | '\u{85}' | '\u{2028}' | '\u{2029}'
+}
+
+// The lines that have more than a comment.
+pub fn statements(text: Str) -> Deque<Line> {
+  var lines = Deque<Line>(), number = 0
+  for paragraph in text.lines() {
+    for content in unicode.split_where(paragraph, is_other_line_break) {
+      number += 1
+      line = Line.new(number, content)
+      if not line.is_at_end() { lines.push_back(line) }
+    }
+  }
+
+  lines
+}
+
 // A position in one line of the score.
 pub type Line { number: Int, chars: List<Char>, at: Size }
 
@@ -104,4 +123,9 @@ test "a line is read as words and single characters, up to its comment" {
   }
 
   expect tokens.join(" ") == "2:பல்லவி 8:* 9:2 11:[ 12:#4 14:'"
+}
+
+test "blank lines count, whatever ends them" {
+  ending = each("\n", "\r\n", "\r", "\u{2028}")
+  expect statements("a{ending}{ending}// b{ending}c").map(line => line.number) == [1, 4]
 }
