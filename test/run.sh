@@ -45,3 +45,7 @@ expect_exit 0 "$PROGRAM" score --out new/folder
 cp score Flute.txt
 expect_exit 2 "$PROGRAM" Flute.txt --out .
 diff score Flute.txt
+
+# A pipe hides which file the score came from.
+cat Flute.txt | expect_exit 2 "$PROGRAM" /dev/stdin --out .
+diff score Flute.txt
