@@ -1,0 +1,41 @@
+#!/bin/sh
+# However the score and its folder are named, $PROGRAM never saves a part over the score, and a
+# refusal saves no other part either.
+set -eu
+
+printf 'home D4\nscale 1\ncycle 4\nplayer Oboe\nrange C4 to C6\nplayer Flute\nrange C4 to C7\n' > score
+mkdir cues
+cp score cues/Flute.txt
+ln -s cues/Flute.txt link
+ln cues/Flute.txt hard_link
+ln -s cues folder_link
+mkfifo named_pipe
+
+by_path() { "$PROGRAM" cues/Flute.txt "$@"; }
+by_full_path() { "$PROGRAM" "$PWD/cues/Flute.txt" "$@"; }
+by_link() { "$PROGRAM" link "$@"; }
+by_hard_link() { "$PROGRAM" hard_link "$@"; }
+by_folder_link() { "$PROGRAM" folder_link/Flute.txt "$@"; }
+by_stdin() { "$PROGRAM" "$@" < cues/Flute.txt; }
+by_named_stdin() { "$PROGRAM" /dev/stdin "$@" < cues/Flute.txt; }
+by_pipe() { cat cues/Flute.txt | "$PROGRAM" /dev/stdin "$@"; }
+
+by_named_pipe() {
+  cat cues/Flute.txt > named_pipe &
+  "$PROGRAM" named_pipe "$@"
+}
+
+"$PROGRAM" score > parts
+for way in by_path by_full_path by_link by_hard_link by_folder_link by_stdin by_named_stdin \
+  by_pipe by_named_pipe; do
+  "$way" | diff - parts
+
+  for folder in cues cues/ ./cues/../cues "$PWD/cues" folder_link; do
+    code=0
+    "$way" --out "$folder" 2> err || code=$?
+    if [ "$code" != 2 ] || ! cmp -s score cues/Flute.txt || [ -e cues/Oboe.txt ]; then
+      echo "$way --out $folder wasn't refused: it exited with $code: $(cat err)"
+      exit 1
+    fi
+  done
+done
