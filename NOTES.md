@@ -42,4 +42,4 @@ SPEC.md is a brief, so these were decided without the owner.
 - `--out` replaces earlier parts of the same names, and leaves other files alone, including the
   part of a player who has since been dropped. A `/` in a name becomes `-`. It saves nothing if a
   part would replace the score or another player's part, even one that `--player` leaves out. So it
-  needs the score to be named as a file.
+  needs the score to be named as a file, and refuses standard input or a pipe.

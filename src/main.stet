@@ -54,6 +54,11 @@ fn file_name(part: Part) -> Text { "{part.name.replace("/", "-")}.txt" }
 // Checks every name before it saves anything. A part that wasn't chosen counts too, since an
 // earlier run may have saved it.
 fn save_parts(chosen: [Part], all_names: [Text], folder: Path, score_path: Path) {
+  // A pipe hides which file the score came from.
+  if io.stat(score_path)?.kind != :file {
+    fail Refusal { message: "--out needs SCORE to be a file, to be sure that no part replaces it" }
+  }
+
   wanted = Set.of(chosen.map(part => unicode.name_key(file_name(part))))
   var taken = Set<Text>()
   for name in all_names {
