@@ -59,6 +59,14 @@ test "the marks of other notations aren't misread" {
     == "1:3: expected a step from 1 to 7, a rest, a hold or a phrase, but found `_`"
 }
 
+test "a step isn't taken for a number that was left out" {
+  advice = "expected a number right after"
+  expect mistake("1: 2: 3: 4") == "1:4: {advice} the `:`, but found a space"
+  expect mistake("(1 2)* 5 6") == "1:8: {advice} the `*`, but found a space"
+  expect mistake("1@ 2") == "1:4: {advice} the `@`, but found a space"
+  expect mistake("1:3/ 2") == "1:6: {advice} the `/`, but found a space"
+}
+
 test "an unknown step or phrase is a mistake" {
   expect mistake("12")
     == "1:1: expected a step from 1 to 7, a rest, a hold or a phrase, but found `12`"
