@@ -67,6 +67,23 @@ test "a step isn't taken for a number that was left out" {
   expect mistake("1:3/ 2") == "1:6: {advice} the `/`, but found a space"
 }
 
+const fragments = ["", " ", "2", "0", "-", "|", "(", ")", "[1]", "'", "*", "@", ":", "/", " bars"]
+
+// Returns none if the text has a mistake.
+fn reading(text: Str) -> (Text, Text)? {
+  (signs(text), lengths(text)) catch _ { none }
+}
+
+test "a step after a space is one more note, and neither makes nor hides a mistake" {
+  start = "1{each(fragments)}{each(fragments)}"
+  for third in fragments {
+    for fourth in fragments {
+      text = "{start}{third}{fourth}"
+      expect reading("{text} 5") == reading(text).map(((sung, beats)) => ("{sung} 7", "{beats} 1"))
+    }
+  }
+}
+
 test "an unknown step or phrase is a mistake" {
   expect mistake("12")
     == "1:1: expected a step from 1 to 7, a rest, a hold or a phrase, but found `12`"
