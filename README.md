@@ -80,8 +80,8 @@ Put a space between items. A step, a rest or a hold lasts one beat until its spe
 | `[1 2 3]` | A group that's squeezed into one beat |
 | `\|` | An optional check that this point is on a bar line |
 
-These can follow a step, a rest, a hold, a phrase or a group. They apply from left to right, so
-`pallavi*3:8` plays it three times in eight beats.
+These can follow a step, a rest, a hold, a phrase or a group, with no space before them or their
+numbers. They apply from left to right, so `pallavi*3:8` plays it three times in eight beats.
 
 | Write | For |
 |-|-|

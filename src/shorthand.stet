@@ -100,17 +100,27 @@ fn apply_suffixes(edit line: Line, take item: Phrase, context: Context) -> Phras
       item.shift_octaves(1)
     } else if line.eat("_") {
       item.shift_octaves(-1)
-    } else if line.eat("*") {
+    } else if eat_before_number(edit line, "*") {
       item = item.repeated(parse_count(edit line))
         else fail suffix.place.mistake("that's more notes than memory can hold")
-    } else if line.eat("@") {
+    } else if eat_before_number(edit line, "@") {
       item = item.at_speed(parse_fraction(edit line))
-    } else if line.eat(":") {
+    } else if eat_before_number(edit line, ":") {
       item = fit(item, parse_beats(edit line, context), suffix)
     } else {
       return item
     }
   }
+}
+
+// The number has to touch its sign, since a digit after a space is the next note.
+fn eat_before_number(edit line: Line, sign: Str) -> Bool {
+  if not line.eat(sign) { return false }
+  if line.peek().follows_space {
+    fail line.place().mistake("expected a number right after the `{sign}`, but found a space")
+  }
+
+  true
 }
 
 // Reads `3`, `3/2` or `16 bars`.
@@ -122,10 +132,8 @@ fn parse_beats(edit line: Line, context: Context) -> Fraction {
 
 fn parse_fraction(edit line: Line) -> Fraction {
   numerator = parse_positive(edit line)
-  Fraction {
-    numerator,
-    denominator: if line.eat("/") { parse_positive(edit line) } else { whole(1) },
-  }
+  if not eat_before_number(edit line, "/") { return Fraction { numerator, denominator: whole(1) } }
+  Fraction { numerator, denominator: parse_positive(edit line) }
 }
 
 fn parse_positive(edit line: Line) -> Positive {

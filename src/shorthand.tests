@@ -79,7 +79,9 @@ test "a step after a space is one more note, and neither makes nor hides a mista
   for third in fragments {
     for fourth in fragments {
       text = "{start}{third}{fourth}"
-      expect reading("{text} 5") == reading(text).map(((sung, beats)) => ("{sung} 7", "{beats} 1"))
+      with_fifth = reading(text).map(((sung, beats)) => ("{sung} 7", "{beats} 1"))
+      is_in_comment = text.contains("//")
+      expect reading("{text} 5") == if is_in_comment { reading(text) } else { with_fifth }
     }
   }
 }
