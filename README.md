@@ -100,11 +100,14 @@ error. With `range C4 to C#6`, the flute above gets:
 | Exit code | Meaning |
 |-|-|
 | 0 | The parts were made. |
-| 1 | The score has a mistake. The first is reported by line and column, and no part is made. |
+| 1 | The score has a mistake. One is reported by line and column, and no part is made. |
 | 2 | An option is wrong, or something couldn't be read or written. |
 | 3 | The parts were made, but some notes are out of range. |
 
-Only memory limits a score. A million notes take about a second and 400 MB.
+A line that can't be read is reported first, then a missing range, and then a mistake in timing.
+
+Only memory limits a score. A million notes take about a second and 400 MB, and a million beats of
+silence take about 150 MB. If memory runs out, the command exits with 102 or the system stops it.
 
 ## What's proved, and what's tested
 
@@ -143,7 +146,8 @@ of memory.
 - The text for one piece of a note begins with its written pitch. It has a `!` just if the note is
   out of range, a `~` just if it's tied, and its exact share of a beat unless it fills one.
 - The text of a range report begins with the player, and the bar and beat, counted from 1.
-- A run that makes all the parts without an error sends as many reports as it has listed notes.
+- A run that makes all the parts without an error asks for as many reports as it has listed notes.
+  That each is then printed, with its line, column and pitch, is only tested.
 
 **Checked on every run:** that dividing by a common factor leaves nothing over, as lengths are
 joined or printed. The program would stop if it did.
@@ -156,7 +160,8 @@ joined or printed. The program would stop if it did.
   terms.
 - Laying the pieces out on the sheet, with its heading, brackets, bar numbers and counts of silent
   bars.
-- The rest of each message, the exit codes, `--player` and saving.
+- The rest of each message, the exit codes, `--player` and saving, including that a part never
+  replaces the score.
 
 The main test makes up thousands of scores, and runs the command on each. They have any scale, up
 to three players of unequal length, several `play` lines, named phrases, lengths in bars, bar checks,

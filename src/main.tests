@@ -63,6 +63,17 @@ test "a mistake is reported at its place, and no part is printed" with scenarios
   })
 }
 
+test "a misread line is reported before a missing range, and that before timing" with scenarios {
+  with_tool(() => {
+    mistimed = "{duet} |"
+    rangeless = "{mistimed}\nplayer Oboe"
+    expect run_command("", input: mistimed).stderr.starts_with("<stdin>:10:11: Horn: this `|`")
+    expect run_command("", input: rangeless).stderr.starts_with("<stdin>:11:8: Oboe needs a range")
+    expect run_command("", input: "{rangeless}\nplay 9").stderr
+      .starts_with("<stdin>:12:6: expected")
+  })
+}
+
 test "notes out of range are reported, and printed where they were put" with scenarios {
   with_tool(() => {
     write_file("wide", "{duet} [0 5'] - 1___")
