@@ -11,10 +11,20 @@ SPEC.md is a brief, so these were decided without the owner.
 - **Does a note out of range stop the parts?** No. It's printed where it was put, marked and
   reported, and the command ends with an exit code of its own.
 - **May the home note, the scale or the cycle change within a piece?** No. A score has one of each.
-- **Should a score have a largest size?** It has none. So a slip such as `0*42949672` can use up
-  the memory, in place of getting a message about its line.
+- **Should a score have a largest size?** It has none. So a slip such as `0*42949672` takes
+  11 GB of memory, in place of getting a message about its line.
 - **Should a key ever be respelled to E#, B#, Cb or Fb?** Yes, if that saves accidentals. Kanakangi
-  on a written F has seven flats, so it's printed on E#, with five sharps.
+  on a written F has seven flats, so it's printed on E#, with five sharps. Only the scale is
+  counted, so an `n3` there is printed as G##, where F would have had A.
+- **Should a triple flat or sharp be printed?** It is. Kanakangi on Gb has Bbbb as its third step.
+  The other way is to print Ab, and break the rule that a step keeps its letter.
+- **Should `--out` replace a file that isn't this score's part?** It replaces any PLAYER.txt but the
+  score itself, so two cues that are saved in one folder replace each other's parts. It could
+  refuse a file that has another title, or isn't a part.
+- **Should saving be all or nothing?** It isn't. If one part can't be saved, the command exits with
+  2 and gives no range reports, and the folder has some new parts among the old.
+- **Should `--player` take several names?** It takes one. If it's given twice, the last one counts,
+  with no warning.
 
 ## Rules that must always hold
 1. Every bar adds up to exactly the beats of the cycle. Nothing is rounded.
@@ -36,10 +46,12 @@ SPEC.md is a brief, so these were decided without the owner.
 - Every player starts at bar 1, and needs a range. One with no `play` line rests throughout.
 - Each statement is one line, so a bracket has to close on the line where it opens. Any of
   Unicode's line breaks ends a line, such as a word processor's soft one, or a page break.
-- A phrase can't be defined twice, or be named `bar`, `bars` or like a step, such as `b2`.
+- A phrase can't be defined twice, or be named `bar`, `bars` or like a step, such as `b2`. Its
+  name has to be typed the same way each time, even where Tamil has two ways to type one vowel.
 - Players' names are compared without regard to case, and have to differ.
 - `--player` reports only that player's notes out of range, but a mistake anywhere still stops it.
 - `--out` replaces earlier parts of the same names, and leaves other files alone, including the
-  part of a player who has since been dropped. A `/` in a name becomes `-`. It saves nothing if a
-  part would replace the score or another player's part, even one that `--player` leaves out. So it
-  needs the score to be named as a file, and refuses standard input or a pipe.
+  part of a player who has since been dropped or renamed, even just in case, if the disk tells cases
+  apart. A `/` in a name becomes `-`. It saves nothing if a part would replace the score or another
+  player's part, even one that `--player` leaves out. So it needs the score to be named as a file,
+  and refuses standard input or a pipe.
