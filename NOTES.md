@@ -3,21 +3,11 @@
 ## Open questions
 SPEC.md is a brief, so these were decided without the owner.
 
-- **Is a long note split at every beat, or only where it starts off the beat?** At every beat, so
-  that each beat of a bar can be seen. A note of three beats is three tied pieces.
-- **"Every full bar" hints at short ones. May the first or last bar be short?** No. Every part is
-  filled with rests to the end of the longest part's last bar, and a pickup is written after a rest.
-- **Is a range given as it sounds, or as it's written?** As it sounds, unless it says `written`.
-- **Does a note out of range stop the parts?** No. It's printed where it was put, marked and
-  reported, and the command ends with an exit code of its own.
-- **May the home note, the scale or the cycle change within a piece?** No. A score has one of each.
 - **Should a score have a largest size?** It has none. So a slip such as `0*42949672` takes
   11 GB of memory, in place of getting a message about its line.
 - **Should a key ever be respelled to E#, B#, Cb or Fb?** Yes, if that saves accidentals. Kanakangi
   on a written F has seven flats, so it's printed on E#, with five sharps. Only the scale is
   counted, so an `n3` there is printed as G##, where F would have had A.
-- **Should a triple flat or sharp be printed?** It is. Kanakangi on Gb has Bbbb as its third step.
-  The other way is to print Ab, and break the rule that a step keeps its letter.
 - **Should `--out` replace a file that isn't this score's part?** It replaces any PLAYER.txt but the
   score itself, so two cues that are saved in one folder replace each other's parts. It could
   refuse a file that has another title, or isn't a part.
@@ -35,8 +25,14 @@ SPEC.md is a brief, so these were decided without the owner.
 6. A player who counts a long silence comes back in at the right bar.
 
 ## Other rules
+- A note is split at every beat, so a note of three beats is three tied pieces.
+- No bar is short. Every part is filled with rests to the end of the longest part's last bar, and a
+  pickup is written after a rest.
+- A range is given as it sounds, unless it says `written`.
+- A note out of range doesn't stop the parts. It's printed where it was put, marked and reported.
+- A score has one home note, one scale and one cycle. Changes within a piece will come later.
 - A pitch is spelled by its step: step 3 is always two letters above the home note, even if that
-  takes a double sharp or flat.
+  takes a triple sharp or flat, as Bbbb does in Kanakangi on Gb.
 - A part that's transposed into another key is respelled as a whole, one letter up or down, if that
   gives its scale fewer accidentals, as Ab for G#. A part in the arranger's own key keeps his
   spelling.
