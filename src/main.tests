@@ -1,6 +1,6 @@
 // These tests run the real main on a simulated machine.
 import server/scenarios {
-  CommandResult, check_concurrent, read_file, run_command, start_command, write_file,
+  CommandResult, check_concurrent, main_host, read_file, run_command, start_command, write_file,
 }
 import ./composer
 import ./sight_reading
@@ -153,6 +153,31 @@ test "saving replaces earlier parts, and leaves other files alone" with scenario
 
     expect run_command("duet -o .") == CommandResult {}
     expect read_file("Flute.txt") == flute_part() and read_file("Oboe.txt") == "earlier"
+  })
+}
+
+test "saving one cue doesn't replace another cue's parts" with scenarios {
+  with_tool(() => {
+    write_file("cue4", "title First Rain, cue 4\n{duet}")
+    write_file("cue5", "title First Rain, cue 5\n{duet}")
+    expect run_command("cue4 --out session") == CommandResult {}
+    expect run_command("cue5 --out session") == refused(
+      "nothing was saved, since session/Flute.txt isn't a part headed `Flute - First Rain, cue 5`"
+    )
+    expect read_file("session/Flute.txt") == run_command("cue4 -p Flute").stdout
+  })
+}
+
+test "a save that fails midway says that the parts may be mixed" with scenarios {
+  with_tool(() => {
+    write_file("long", "{duet} 1*5000")
+    expect run_command("duet -o out") == CommandResult {}
+    main_host().edit_disk(disk => { disk.max_file_size = 10_000 })
+    run = run_command("long -o out")
+    expect run.exit_code == 2 and run.stderr.starts_with("parts: out/Horn.txt: ")
+    expect run.stderr.ends_with("; the folder may have old and new parts mixed\n")
+    expect read_file("out/Flute.txt") == run_command("long -p Flute").stdout
+    expect read_file("out/Horn.txt") == horn_part()
   })
 }
 
