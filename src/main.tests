@@ -168,6 +168,59 @@ test "saving one cue doesn't replace another cue's parts" with scenarios {
   })
 }
 
+// Every file and folder on the machine.
+fn disk_contents() -> (Map<Text, List<u8>>, Map<Text, Bool>) {
+  main_host().edit_disk(disk => (disk.files, disk.folders))
+}
+
+// What a file may have, where HEADING is the first line of the part that would take its name.
+const own_parts: List<Text> = ["HEADING\n\n1 | C4 |\n", "HEADING\r\n\r\n1 | C4 |\r\n", "HEADING"]
+
+const other_files: List<Text> = [
+  "",
+  "Ask about the mute.\n",
+  "\nHEADING\n",
+  " HEADING\n",
+  "HEADING \n",
+  "HEADING5\n",
+  "HEADING - Coda\n",
+  "Oboe - Cue 4\n",
+  "Horn - Cue \n",
+  "Horn - Cue 5\n",
+  "FLUTE - Cue 4\n",
+]
+
+test "a save replaces only that player's part for that title, or changes nothing" with scenarios {
+  (title, suffix) = each(("", ""), ("title Cue 4\n", " - Cue 4"))
+  player = each("Flute", "Horn")
+  contents = each(own_parts + other_files)
+  choice = each("", " -p Horn")
+  with_tool(() => {
+    write_file("cue", "{title}{duet}")
+    write_file("out/{player}.txt", contents.replace("HEADING", "{player}{suffix}"))
+    var (files, folders) = disk_contents()
+    run = run_command("cue -o out{choice}")
+    saved: List<Text> = if choice.is_empty() { ["Flute", "Horn"] } else { ["Horn"] }
+    if saved.has(player) and not own_parts.has(contents) {
+      expect run.exit_code == 2 and run.stderr.contains("out/{player}.txt")
+    } else {
+      expect run == CommandResult {}
+      for name in saved {
+        files["out/{name}.txt"] = run_command("cue -p {name}").stdout.bytes
+      }
+    }
+
+    expect disk_contents() == (files, folders)
+  })
+}
+
+test "of two cues that are saved in one folder at once, one is refused" with scenarios {
+  with_tool(() => {
+    write_file("cue", "title Cue 5\n{duet}")
+    check_concurrent("duet -o out", "cue -o out")
+  })
+}
+
 test "a save that fails midway says that the parts may be mixed" with scenarios {
   with_tool(() => {
     write_file("long", "{duet} 1*5000")

@@ -1,6 +1,6 @@
 #!/bin/sh
-# However the score and its folder are named, $PROGRAM never saves a part over the score, and a
-# refusal saves no other part either.
+# However the score and its folder are named, $PROGRAM never saves a part over the score. Nor does
+# it save one over anything else that isn't that part, and a refusal saves no other part either.
 set -eu
 
 printf 'home D4\nscale 1\ncycle 4\nplayer Oboe\nrange C4 to C6\nplayer Flute\nrange C4 to C7\n' > score
@@ -38,4 +38,22 @@ for way in by_path by_full_path by_link by_hard_link by_folder_link by_stdin by_
       exit 1
     fi
   done
+done
+
+a_folder() { mkdir "$1"; }
+a_pipe() { mkfifo "$1"; }
+a_picture() { printf '\211PNG\r\n' > "$1"; }
+a_link_to_nothing() { ln -s nothing "$1"; }
+a_link_to_the_part() { "$PROGRAM" score -p Flute > "$1.old" && ln -s Flute.txt.old "$1"; }
+
+for kind in a_folder a_pipe a_picture a_link_to_nothing a_link_to_the_part; do
+  mkdir "$kind"
+  "$kind" "$kind/Flute.txt"
+  ls -li "$kind" > before
+  code=0
+  "$PROGRAM" score --out "$kind" 2> err || code=$?
+  if [ "$code" != 2 ] || ! grep -qF Flute.txt err || ! ls -li "$kind" | cmp -s - before; then
+    echo "$kind wasn't refused with its folder as it was: it exited with $code: $(cat err)"
+    exit 1
+  fi
 done
