@@ -8,11 +8,6 @@ SPEC.md is a brief, so these were decided without the owner.
 - **Should a key ever be respelled to E#, B#, Cb or Fb?** Yes, if that saves accidentals. Kanakangi
   on a written F has seven flats, so it's printed on E#, with five sharps. Only the scale is
   counted, so an `n3` there is printed as G##, where F would have had A.
-- **Should `--out` replace a file that isn't this score's part?** It replaces any PLAYER.txt but the
-  score itself, so two cues that are saved in one folder replace each other's parts. It could
-  refuse a file that has another title, or isn't a part.
-- **Should saving be all or nothing?** It isn't. If one part can't be saved, the command exits with
-  2 and gives no range reports, and the folder has some new parts among the old.
 - **Should `--player` take several names?** It takes one. If it's given twice, the last one counts,
   with no warning.
 
@@ -23,6 +18,8 @@ SPEC.md is a brief, so these were decided without the owner.
 4. What a player reads sounds, on that instrument, at the pitch that I meant.
 5. Every note outside an instrument's range is reported, and none is ever moved.
 6. A player who counts a long silence comes back in at the right bar.
+7. Saving never replaces a file that isn't this player's part for this title, and a refusal leaves
+   the folder as it was.
 
 ## Other rules
 - A note is split at every beat, so a note of three beats is three tied pieces.
@@ -46,8 +43,12 @@ SPEC.md is a brief, so these were decided without the owner.
   name has to be typed the same way each time, even where Tamil has two ways to type one vowel.
 - Players' names are compared without regard to case, and have to differ.
 - `--player` reports only that player's notes out of range, but a mistake anywhere still stops it.
-- `--out` replaces earlier parts of the same names, and leaves other files alone, including the
-  part of a player who has since been dropped or renamed, even just in case, if the disk tells cases
-  apart. A `/` in a name becomes `-`. It saves nothing if a part would replace the score or another
-  player's part, even one that `--player` leaves out. So it needs the score to be named as a file,
-  and refuses standard input or a pipe.
+- `--out` leaves files of other names alone, including the part of a player who has since been
+  dropped or renamed. If the name only changed in case, and the disk doesn't tell cases apart, the
+  old part has to be removed first. A `/` in a name becomes `-`.
+- `--out` saves nothing if a part would replace the score or another player's part, even one that
+  `--player` leaves out. So it needs the score to be named as a file, and refuses standard input or
+  a pipe.
+- A saved part's first line may end with LF or CR LF, or end the file. A symbolic link isn't a part,
+  wherever it leads. If several things are in the way, the first is named.
+- Runs that save in one folder take turns, if its disk has locks. They can't keep out other programs.

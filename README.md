@@ -11,6 +11,12 @@ Build it with `stet release -o out/parts`, and then:
 
 With no file, it reads standard input.
 
+`--out` replaces a file only if its first line is exactly the new part's, which has the player and
+the title. If anything else has the name of a part that's to be saved, it names that and saves
+nothing. **Two cues with the same title, or with none, can't be told apart,** so one replaces the
+other's parts: give each cue its own title. If saving fails midway, as on a full disk, the message
+says that the folder may have old and new parts mixed.
+
 ## A score
 
 This is examples/rain.score:
@@ -101,7 +107,7 @@ error. With `range C4 to C#6`, the flute above gets:
 |-|-|
 | 0 | The parts were made. |
 | 1 | The score has a mistake. One is reported by line and column, and no part is made. |
-| 2 | An option is wrong, or something couldn't be read or written. |
+| 2 | An option is wrong, something is in a part's way, or something couldn't be read or written. |
 | 3 | The parts were made, but some notes are out of range. |
 
 A line that can't be read is reported first, then a missing range, and then a mistake in timing.
@@ -161,7 +167,7 @@ joined or printed. The program would stop if it did.
 - Laying the pieces out on the sheet, with its heading, brackets, bar numbers and counts of silent
   bars.
 - The rest of each message, the exit codes, `--player` and saving, including that a part never
-  replaces the score.
+  replaces the score or any other file that isn't that part.
 
 The main test makes up thousands of scores, and runs the command on each. They have any scale, up
 to three players of unequal length, several `play` lines, named phrases, lengths in bars, bar checks,

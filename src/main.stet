@@ -1,5 +1,6 @@
 // The command: reads a score, and prints its parts. Only this module uses files and streams.
 import cli
+import file_details
 import io
 import unicode
 import ./parts { Part }
@@ -20,6 +21,9 @@ Options is cli.Cli {
 
 // The options ask for something that can't be done with this score.
 type Refusal { message: Text }
+
+// Saving had begun when it failed.
+type PartlySaved { cause: io.Error }
 
 table Outcome      | exit_code: u8 {
   done             | 0
@@ -51,9 +55,8 @@ fn only_player(arranged: [Part], name: Str) -> List<Part> {
 // A player who doubles may be called "Flute/Piccolo".
 fn file_name(part: Part) -> Text { "{part.name.replace("/", "-")}.txt" }
 
-// Checks every name before it saves anything. A part that wasn't chosen counts too, since an
-// earlier run may have saved it.
-fn save_parts(chosen: [Part], all_names: [Text], folder: Path, score_path: Path) {
+// A part that wasn't chosen counts too, since an earlier run may have saved it.
+fn check_names(chosen: [Part], all_names: [Text], folder: Path, score_path: Path) {
   // A pipe hides which file the score came from.
   if io.stat(score_path)?.kind != :file {
     fail Refusal { message: "--out needs SCORE to be a file, to be sure that no part replaces it" }
@@ -72,9 +75,42 @@ fn save_parts(chosen: [Part], all_names: [Text], folder: Path, score_path: Path)
       fail Refusal { message: "the part {name} would replace the score" }
     }
   }
+}
 
+// Either nothing has this name, or it's a plain file with just this first line.
+fn may_save_at(path: Path, first_line: Str) -> Bool {
+  found = file_details.metadata(path, follow: false) else return true
+  if found.kind != :file { return false }
+
+  var start = List.filled(first_line.size + "\r\n".size, u8(0))
+  size = io.open(path).read_at(0, edit start)
+  ending = start[..size].strip_prefix(first_line) else return false
+  ending.is_empty() or ending.starts_with("\n") or ending.starts_with("\r\n")
+}
+
+fn save_parts(chosen: [Part], all_names: [Text], folder: Path, score_path: Path) {
+  // Once a part may have been saved, a failure says so.
+  claim if fails and not fails PartlySaved(_) { io.save never called }
+
+  check_names(chosen, all_names, folder, score_path)
   io.make_folders(folder)
-  for part in chosen { io.save("{folder}/{file_name(part)}", sheet.render(part)) }
+
+  // Keeps another run from saving between the checks and the saves, if the disk has locks.
+  _lock: io.Lock? = io.lock("{folder}/") catch io.Error { reason: :unsupported, .. } { none }
+  for part in chosen {
+    (name, first_line) = (file_name(part), sheet.first_line(part))
+    if not may_save_at("{folder}/{name}", first_line) {
+      fail Refusal {
+        message: "nothing was saved, since {folder}/{name} isn't a part headed `{first_line}`",
+      }
+    }
+  }
+
+  for part in chosen {
+    io.save("{folder}/{file_name(part)}", sheet.render(part)) catch cause {
+      fail PartlySaved { cause }
+    }
+  }
 }
 
 fn report_outliers(options: Options, written: [Part]) -> Outcome {
@@ -125,6 +161,9 @@ fn main() -> u8 {
         Outcome.mistake_in_score
       }
       Refusal(refusal) => cannot_run(refusal.message)
+      PartlySaved(partly) => {
+        cannot_run("{partly.cause.unquoted()}; the folder may have old and new parts mixed")
+      }
       io.Error(error) => cannot_run("{error.unquoted()}")
     }
   }

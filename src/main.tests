@@ -147,12 +147,12 @@ test "each part can be saved in a file of its own" with scenarios {
 
 test "saving replaces earlier parts, and leaves other files alone" with scenarios {
   with_tool(() => {
-    for name in ["Flute", "Horn", "Oboe"] { write_file("{name}.txt", "earlier") }
+    for name in ["Flute", "Horn", "Oboe"] { write_file("{name}.txt", "{name}\nearlier") }
     expect run_command("duet -o . -p Horn") == CommandResult {}
-    expect read_file("Horn.txt") == horn_part() and read_file("Flute.txt") == "earlier"
+    expect read_file("Horn.txt") == horn_part() and read_file("Flute.txt") == "Flute\nearlier"
 
     expect run_command("duet -o .") == CommandResult {}
-    expect read_file("Flute.txt") == flute_part() and read_file("Oboe.txt") == "earlier"
+    expect read_file("Flute.txt") == flute_part() and read_file("Oboe.txt") == "Oboe\nearlier"
   })
 }
 
@@ -218,6 +218,14 @@ test "of two cues that are saved in one folder at once, one is refused" with sce
   with_tool(() => {
     write_file("cue", "title Cue 5\n{duet}")
     check_concurrent("duet -o out", "cue -o out")
+  })
+}
+
+test "parts can be saved on a disk that has no locks" with scenarios {
+  with_tool(() => {
+    main_host().edit_disk(disk => { disk.has_flock = false })
+    expect run_command("duet -o out") == CommandResult {}
+    expect read_file("out/Horn.txt") == horn_part()
   })
 }
 

@@ -21,14 +21,18 @@ pub fn render(part: Part) -> Text {
   text
 }
 
+// The player and the title, which are all that tell one saved part from another.
+pub fn first_line(part: Part) -> Text {
+  if part.settings.title is some(title) { "{part.name} - {title}" } else { part.name }
+}
+
 fn heading(part: Part) -> Text {
   settings = part.settings
-  title = if settings.title is some(given) { " - {given}" } else { "" }
   sounding = if part.written_home == settings.home { "" } else { " (sounds {settings.home})" }
   scale = settings.scale.intervals.map(step => part.written_home.raised_by(step).note_name())
   warning = if part.outliers.is_empty() { "" } else { "\nNotes marked ! are out of range." }
   """
-    {part.name}{title}
+    {first_line(part)}
 
     Home:  {part.written_home}{sounding}
     Scale: {scale.join(" ")}
