@@ -29,10 +29,53 @@ fn Fraction.reduced(self) -> Fraction {
   }
 }
 
+pub fn Fraction.of_whole(number: Size) -> Fraction {
+  Fraction { numerator: whole(number), denominator: whole(1) }
+}
+
+pub fn Fraction.plus(take self, other: Fraction) -> Fraction {
+  spec before = old self
+  claim result.numerator.value() * before.denominator.value() * other.denominator.value()
+    == (
+      before.numerator.value() * other.denominator.value()
+        + other.numerator.value() * before.denominator.value()
+    ) * result.denominator.value()
+
+  if @denominator == other.denominator {
+    return Fraction { numerator: @numerator.add(other.numerator), denominator: @denominator }
+  }
+
+  denominator = least_common_multiple(@denominator, other.denominator)
+  numerator = @numerator_over(denominator).add(other.numerator_over(denominator))
+  Fraction { numerator, denominator }
+}
+
+fn Fraction.numerator_over(self, denominator: Positive) -> Nat {
+  claim result.value() * @denominator.value() == @numerator.value() * denominator.value()
+
+  @numerator.mul(divide_exactly(denominator, @denominator))
+}
+
+pub fn Fraction.divided_by(self, other: Fraction) -> Fraction {
+  require not other.numerator.is_zero()
+
+  Fraction {
+    numerator: @numerator.mul(other.denominator),
+    denominator: @denominator.mul(other.numerator),
+  }
+}
+
 pub fn whole(number: Size) -> Nat {
   claim result.value() == number
 
   Nat.from_u64(u64(number))
+}
+
+// For a count of things that are, or are about to be, in memory.
+pub fn to_size(count: Nat) -> Size {
+  claim result == count.value()
+
+  Size(count.to_u64() else panic("memory can hold that many"))
 }
 
 pub fn subtract(larger: Nat, smaller: Nat) -> Nat {
@@ -59,6 +102,7 @@ pub fn divide_exactly(dividend: Nat, divisor: Positive) -> Nat {
 }
 
 pub fn least_common_multiple(first: Positive, second: Positive) -> Positive {
+  if second == first or second.to_u64() == 1 { return first }
   first.mul(divide_exactly(second, first.gcd(second)))
 }
 

@@ -1,5 +1,6 @@
 // Helpers that several modules' tests share.
 import ./fraction { Fraction }
+import ./passage { Passage }
 import ./phrase { Phrase }
 import ./pitch { Pitch }
 import ./scale { Scale, Step }
@@ -21,13 +22,15 @@ pub fn lengths(melody: Phrase) -> Text {
 }
 
 // Reads shorthand in a scale that has no seventh step, with four beats to the bar.
-pub fn melody_of(text: Str) -> Phrase {
+pub fn passage_of(text: Str) -> Passage {
   var line = Line.new(1, text)
   shorthand.parse(edit line, shorthand.Context {
     scale: scale_of("1 2 b3 4 5 6"),
     beats_per_bar: 4,
   })
 }
+
+pub fn melody_of(text: Str) -> Phrase { passage_of(text).written_out(Map()) }
 
 pub fn mistake_in(action: fn() fails Mistake) -> Text {
   action() catch mistake {

@@ -2,6 +2,7 @@
 import unicode
 import ./cycle { BeatCount, Cycle }
 import ./instrument { Instrument, Range, Transposition }
+import ./passage { Passage }
 import ./phrase { Note, Phrase, end_to_end, is_same_music }
 import ./pitch { Pitch, piano_key, staff_position }
 import ./scale { Scale, Step }
@@ -106,7 +107,7 @@ type Draft {
   place: Place,
   transposition: Transposition? = none,
   range: DeclaredRange? = none,
-  passages: List<Phrase> = [],
+  passages: List<Passage> = [],
 }
 
 type DeclaredRange = sounding(Range) | written(Range)
@@ -136,7 +137,23 @@ fn parse_players(edit lines: Deque<Line>, settings: Settings) -> List<Player> {
     line.expect_end()
   }
 
-  drafts.map(draft => draft.finish())
+  // No note is made until every line has been read.
+  write_out(drafts, context.phrases)
+}
+
+fn write_out(take drafts: List<Draft>, named: Map<Text, Passage>) -> List<Player> {
+  var phrases = Map<Text, Phrase>()
+  for name, passage in named { phrases[name] = passage.written_out(phrases) }
+
+  var players = List<Player>()
+  for edit draft in drafts {
+    // Each passage is dropped as it's written out, which leaves its memory for the notes.
+    var lines = List<Phrase>()
+    for passage in replace(edit draft.passages, []) { lines.push(passage.written_out(phrases)) }
+    players.push(draft.finish(lines))
+  }
+
+  players
 }
 
 // The player that this keyword's line is about.
@@ -197,9 +214,10 @@ spec fn DeclaredRange.sounds_as(self, range: Range, transposition: Transposition
   }
 }
 
-fn Draft.finish(self) -> Player {
+// The lines are the player's passages, written out.
+fn Draft.finish(self, lines: [Phrase]) -> Player {
   claim succeeds == (@range is not none)
-  claim if succeeds { is_same_music(result.melody.timed(), end_to_end(@passages)) }
+  claim if succeeds { is_same_music(result.melody.timed(), end_to_end(lines)) }
   claim if succeeds {
     result.instrument.transposition == (@transposition else instrument.concert_pitch)
       and @range is some(declared)
@@ -219,6 +237,6 @@ fn Draft.finish(self) -> Player {
   Player {
     name: @name,
     instrument: Instrument { transposition, range },
-    melody: phrase.joined(@passages),
+    melody: phrase.joined(lines),
   }
 }

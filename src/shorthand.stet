@@ -3,37 +3,44 @@ import big { Nat }
 import system
 import unicode
 import ./fraction { Fraction, Positive, whole }
-import ./phrase { Note, Phrase }
+import ./passage { Extent, Instruction, Passage }
+import ./phrase { Note }
 import ./scale { Scale, Step }
 import ./source { Line, Token }
 
 // What the words of a melody refer to.
-pub data Context { scale: Scale, beats_per_bar: Size, phrases: Map<Text, Phrase> = Map() }
+pub data Context { scale: Scale, beats_per_bar: Size, phrases: Map<Text, Passage> = Map() }
 
-// A bracket that hasn't been closed yet, and the items that came before it.
-type OpenGroup { bracket: Token, before: List<Phrase> }
+// A bracket that hasn't been closed yet, and how many items came before it.
+type OpenGroup { bracket: Token, items_before: Size }
 
 // Reads the rest of the line. It keeps its own stack, so brackets can nest to any depth.
-pub fn parse(edit line: Line, context: Context) -> Phrase {
-  var open = List<OpenGroup>(), items = List<Phrase>()
+pub fn parse(edit line: Line, context: Context) -> Passage {
+  var passage = Passage.new(), open = List<OpenGroup>(), items = 0
   while not line.is_at_end() {
     token = line.next()
     if token.text is ")" | "]" {
       group = open.pop() else fail token.place.mistake("this `{token.text}` closes nothing")
-      inside = phrase.joined(replace(edit items, take group.before))
-      items.push(apply_suffixes(edit line, close_group(group.bracket, inside, token), context))
+      passage.add(:join(items), context.phrases)
+      close_group(edit passage, group.bracket, token, context)
+      parse_suffixes(edit line, edit passage, context)
+      items = group.items_before + 1
       continue
     }
 
     // Other notations write an octave as `5,` or `-5`, which mustn't be taken for a hold.
-    if not token.follows_space and not items.is_empty() { fail token.unexpected("a space") }
+    if not token.follows_space and items > 0 { fail token.unexpected("a space") }
 
     if token.text is "(" | "[" {
-      open.push(OpenGroup { bracket: token, before: replace(edit items, []) })
+      open.push(OpenGroup { bracket: token, items_before: items })
+      items = 0
     } else if token.text == "|" {
-      items.push(Phrase.single(:bar_check(token.place)))
+      passage.add(:sign(:bar_check(token.place)), context.phrases)
+      items += 1
     } else {
-      items.push(apply_suffixes(edit line, parse_item(token, context), context))
+      passage.add(parse_item(token, context), context.phrases)
+      parse_suffixes(edit line, edit passage, context)
+      items += 1
     }
   }
 
@@ -41,21 +48,22 @@ pub fn parse(edit line: Line, context: Context) -> Phrase {
     fail group.bracket.place.mistake("this `{group.bracket.text}` isn't closed on its line")
   }
 
-  phrase.joined(items)
+  passage.add(:join(items), context.phrases)
+  passage
 }
 
-fn parse_item(token: Token, context: Context) -> Phrase {
+fn parse_item(token: Token, context: Context) -> Instruction {
   // A step is one note, at the interval that the scale gives it.
   claim if Step.parse(token.text) is some(step) {
     if context.scale.above_home(step) is some(above_home) {
-      succeeds and result == Phrase.single(:note(Note { above_home, place: token.place }))
+      succeeds and result == :sign(:note(Note { above_home, place: token.place }))
     } else {
       fails
     }
   }
 
-  if token.text == "0" { return Phrase.single(:rest) }
-  if token.text is "-" | "," { return Phrase.single(:hold(token.place)) }
+  if token.text == "0" { return :sign(:rest) }
+  if token.text is "-" | "," { return :sign(:hold(token.place)) }
 
   if Step.parse(token.text) is some(step) {
     above_home = context.scale.above_home(step) else {
@@ -63,15 +71,18 @@ fn parse_item(token: Token, context: Context) -> Phrase {
       fail token.place.mistake("the scale has no step {step.number}; {advice}")
     }
 
-    return Phrase.single(:note(Note { above_home, place: token.place }))
+    return :sign(:note(Note { above_home, place: token.place }))
   }
 
   if not is_phrase_name(token.text) {
     fail token.unexpected("a step from 1 to 7, a rest, a hold or a phrase")
   }
 
-  context.phrases.get(token.text)
-    else fail token.place.mistake("no phrase named `{token.text}` is defined above this line")
+  if not context.phrases.has(token.text) {
+    fail token.place.mistake("no phrase named `{token.text}` is defined above this line")
+  }
+
+  :named(token.text)
 }
 
 pub fn is_phrase_name(word: Str) -> Bool {
@@ -79,37 +90,48 @@ pub fn is_phrase_name(word: Str) -> Bool {
   word.chars.first() is some(first) and unicode.is_letter(first)
 }
 
-fn close_group(opening: Token, take inside: Phrase, closing: Token) -> Phrase {
+fn close_group(edit passage: Passage, opening: Token, closing: Token, context: Context) {
   expected = if opening.text == "(" { ")" } else { "]" }
   if closing.text != expected { fail closing.unexpected("`{expected}`") }
-  if opening.text == "(" { return inside }
-  fit(inside, Fraction { numerator: whole(1), denominator: whole(1) }, opening)
+  if opening.text == "[" {
+    passage.add(fit(passage.extent(), Fraction.of_whole(1), opening), context.phrases)
+  }
 }
 
-fn fit(item: Phrase, beats: Fraction, asked_by: Token) -> Phrase {
-  item.fitted(beats) else fail asked_by.place.mistake("there's no note or rest here to squeeze")
+fn fit(item: Extent, beats: Fraction, asked_by: Token) -> Instruction {
+  if item.beats.numerator.is_zero() {
+    fail asked_by.place.mistake("there's no note or rest here to squeeze")
+  }
+
+  :fit(beats)
 }
 
 // Suffixes apply from left to right, each to all that's before it.
-fn apply_suffixes(edit line: Line, take item: Phrase, context: Context) -> Phrase {
+fn parse_suffixes(edit line: Line, edit passage: Passage, context: Context) {
   loop {
     suffix = line.peek()
-    if suffix.follows_space { return item }
+    if suffix.follows_space { return }
 
-    if line.eat("'") {
-      item.shift_octaves(1)
+    instruction: Instruction = if line.eat("'") {
+      :shift(1)
     } else if line.eat("_") {
-      item.shift_octaves(-1)
+      :shift(-1)
     } else if eat_before_number(edit line, "*") {
-      item = item.repeated(parse_count(edit line))
-        else fail suffix.place.mistake("that's more notes than memory can hold")
+      times = whole(parse_count(edit line))
+      if passage.extent().signs.mul(times).compare(whole(Size.max_items())) > 0 {
+        fail suffix.place.mistake("that's more notes than memory can hold")
+      }
+
+      :repeat(times)
     } else if eat_before_number(edit line, "@") {
-      item = item.at_speed(parse_fraction(edit line))
+      :speed(parse_fraction(edit line))
     } else if eat_before_number(edit line, ":") {
-      item = fit(item, parse_beats(edit line, context), suffix)
+      fit(passage.extent(), parse_beats(edit line, context), suffix)
     } else {
-      return item
+      return
     }
+
+    passage.add(instruction, context.phrases)
   }
 }
 
