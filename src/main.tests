@@ -74,6 +74,23 @@ test "a misread line is reported before a missing range, and that before timing"
   })
 }
 
+const flute = "home C4\nscale 1 2 3 4 5 6 7\ncycle 4\nplayer Flute\nrange C4 to C7\n"
+
+test "a score that's over a limit is a mistake, even with --player" with scenarios {
+  with_tool(() => {
+    expect run_command("", input: "{flute}phrase gap = 0*2000001") == CommandResult {
+      exit_code: 1,
+      stderr: "<stdin>:6:14: this takes the score over its limit of 2,000,000 steps, rests, holds and bar checks\n",
+    }
+
+    long = "{flute}play 1\nplayer Horn\nrange C3 to C6\nplay 0:250000 bars\nplay 1\n"
+    expect run_command("-p Flute", input: long) == CommandResult {
+      exit_code: 1,
+      stderr: "<stdin>:10:6: this takes the parts over their limit of 2,000,000 beats in all\n",
+    }
+  })
+}
+
 test "notes out of range are reported, and printed where they were put" with scenarios {
   with_tool(() => {
     write_file("wide", "{duet} [0 5'] - 1___")
