@@ -8,7 +8,13 @@ pub data Setup { home: Tone, scale: List<Tone>, groups: List<Int> }
 // The instrument sounds `shift` above what's written. Its range is as it sounds.
 pub data Musician { name: Text, shift: Tone, lowest: Tone, highest: Tone, strokes: List<Stroke> }
 
-pub data Composition { text: Text, setup: Setup, musicians: List<Musician> }
+pub data Composition {
+  text: Text,
+  line_count: Size,
+  setup: Setup,
+  phrases: List<List<Stroke>>,
+  musicians: List<Musician>,
+}
 
 // Each method adds to the end of the score, and returns what that means.
 type Composer {
@@ -42,7 +48,8 @@ pub fn compose(seed: u64) -> Composition {
   var composer = Composer { rng, setup, is_careless }
   composer.settings()
   musicians = List.filled_by(1 + composer.rng.below(3), at => composer.musician("Violin {at + 1}"))
-  Composition { text: typed_out(composer.lines, edit composer.rng), setup, musicians }
+  text = typed_out(composer.lines, edit composer.rng)
+  Composition { text, line_count: composer.lines.size, setup, phrases: composer.phrases, musicians }
 }
 
 // Any line may have a comment. Half the scores were pasted together, and mix their line endings.

@@ -1,4 +1,6 @@
+import ./composer { Composition }
 import ./helpers { lengths, mistake_in, named, scale_of }
+import ./model { ratio, total }
 
 const opening = "home D4\nscale 1 2 3 5 6\ncycle 3+2+2\n"
 
@@ -74,4 +76,34 @@ test "mistakes in a player" {
   expect mistake("{opening}player Oboe\nrange C5 to C4")
     == "5:7: a range gives its lowest note first"
   expect mistake("{opening}player Oboe\nplayer OBOE") == "5:8: there's already a player named Oboe"
+}
+
+const too_many_signs =
+  "this takes the score over its limit of 2,000,000 steps, rests, holds and bar checks"
+
+const too_many_beats = "this takes the parts over their limit of 2,000,000 beats in all"
+
+// The filler takes the score as near to a limit as it can go, so only the last line is too much.
+fn expect_full(meant: Composition, filler: Str, last: Str, message: Str) {
+  found = mistake("{meant.text}\n{filler}\n{last}")
+  expect found.starts_with("{meant.line_count + 2}:") and found.ends_with(message)
+}
+
+test "any score may be filled to 2,000,000 signs, and no further" (seed: u64) {
+  meant = composer.compose(seed)
+  used = meant.phrases.sum(strokes => strokes.size)
+    + meant.musicians.sum(musician => musician.strokes.size)
+  for last in ["play n1", "play 0", "play -", "play |", "phrase last = 0"] {
+    expect_full(meant, "play [0*{2_000_000 - used}]", last, too_many_signs)
+  }
+}
+
+test "any score may be filled to the last bar within 2,000,000 beats, and no further" (seed: u64) {
+  meant = composer.compose(seed)
+  beats_per_bar = meant.setup.groups.sum()
+  bars = 2_000_000 / (meant.musicians.size * beats_per_bar)
+  gap = ratio(bars * beats_per_bar).minus(total(meant.musicians[meant.musicians.size - 1].strokes))
+  for last in ["play 0@1000000007", "player Oboe"] {
+    expect_full(meant, "play 0:{gap}", last, too_many_beats)
+  }
 }
