@@ -3,8 +3,6 @@
 ## Open questions
 SPEC.md is a brief, so these were decided without the owner.
 
-- **Should a score have a largest size?** It has none. So a slip such as `0*42949672` takes
-  11 GB of memory, in place of getting a message about its line.
 - **Should a key ever be respelled to E#, B#, Cb or Fb?** Yes, if that saves accidentals. Kanakangi
   on a written F has seven flats, so it's printed on E#, with five sharps. Only the scale is
   counted, so an `n3` there is printed as G##, where F would have had A.
@@ -20,6 +18,8 @@ SPEC.md is a brief, so these were decided without the owner.
 6. A player who counts a long silence comes back in at the right bar.
 7. Saving never replaces a file that isn't this player's part for this title, and a refusal leaves
    the folder as it was.
+8. A score that's over a limit is refused within seconds, however large its numbers, and none within
+   the limits is refused for its size.
 
 ## Other rules
 - A note is split at every beat, so a note of three beats is three tied pieces.
@@ -41,6 +41,9 @@ SPEC.md is a brief, so these were decided without the owner.
   Unicode's line breaks ends a line, such as a word processor's soft one, or a page break.
 - A phrase can't be defined twice, or be named `bar`, `bars` or like a step, such as `b2`. Its
   name has to be typed the same way each time, even where Tamil has two ways to type one vowel.
+- Going over a limit is reported where the line's shorthand, or the player's name, begins. If a line
+  goes over both limits, it's the one on steps that's named. If that line also can't be read, that's
+  reported instead.
 - Players' names are compared without regard to case, and have to differ.
 - `--player` reports only that player's notes out of range, but a mistake anywhere still stops it.
 - `--out` leaves files of other names alone, including the part of a player who has since been

@@ -110,10 +110,25 @@ error. With `range C4 to C#6`, the flute above gets:
 | 2 | An option is wrong, something is in a part's way, or something couldn't be read or written. |
 | 3 | The parts were made, but some notes are out of range. |
 
-A line that can't be read is reported first, then a missing range, and then a mistake in timing.
+The first line that can't be read or that goes over a limit is reported first, then a missing range,
+and then a mistake in timing.
 
-Only memory limits a score. A million notes take about a second and 400 MB, and a million beats of
-silence take about 150 MB. If memory runs out, the command exits with 102 or the system stops it.
+## Limits
+
+A score has two limits, and exactly 2,000,000 is allowed in each.
+
+- Its `phrase` and `play` lines, with every repeat and phrase name written out, hold at most
+  2,000,000 steps, rests, holds and bar checks in all. So a phrase counts where it's defined, and
+  again wherever it's used.
+- Its parts come to at most 2,000,000 beats in all: the players, times the bars of the longest part,
+  times the beats of the cycle. Only the final length counts, so `(0:9999999):4` is four beats.
+
+Going over is a mistake in the score, even with `--player`. It's reported on the first line that
+takes the score over, which may be a `player` line, and before any note is made.
+
+Two million notes take about two seconds and 800 MB. Numbers may have any length, and every note's
+length is kept exactly, so a great many notes at a speed that has thousands of digits can still use
+up the memory. Then the command exits with 102, or the system stops it.
 
 ## What's proved, and what's tested
 
@@ -129,6 +144,11 @@ of memory.
   octaves, and changes nothing else.
 - Squeezing a phrase makes it last exactly the beats asked for, and keeps its proportions. A change
   of speed divides each length exactly.
+
+**Limits**
+
+- Given what each line holds and how long each part lasts, a line is refused for its size just if it
+  takes the score over a limit. Measuring the lines is only tested, as is how soon they're refused.
 
 **Parts,** from the players' melodies up to the point where they're turned into text
 

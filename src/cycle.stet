@@ -53,6 +53,14 @@ pub fn Cycle.position(self, ticks: Nat, ticks_per_beat: Positive) -> Position {
   }
 }
 
+// Counts a bar that's only begun.
+pub fn Cycle.bar_count(self, ticks: Nat, ticks_per_beat: Positive) -> Nat {
+  claim result.value() == ticks.value().ceil_div(@bar_ticks(ticks_per_beat))
+
+  end = @position(ticks, ticks_per_beat)
+  if end.is_on_bar_line() { end.bars } else { end.bars.add(whole(1)) }
+}
+
 pub fn Position.is_on_bar_line(self) -> Bool {
   @beats.is_zero() and @within_beat.numerator.is_zero()
 }

@@ -76,8 +76,7 @@ pub fn Passage.written_out(self, phrases: Map<Text, Phrase>) -> Phrase {
         shifted.shift_octaves(octaves)
         shifted
       }
-      :repeat(times) => pop_item(edit items).repeated(fraction.to_size(times))
-        else panic("the passage fits in memory")
+      :repeat(times) => repeated(pop_item(edit items), times)
       :speed(speed) => pop_item(edit items).at_speed(speed)
       :fit(beats) => pop_item(edit items).fitted(beats) else panic("what's squeezed takes time")
     }
@@ -86,6 +85,12 @@ pub fn Passage.written_out(self, phrases: Map<Text, Phrase>) -> Phrase {
   }
 
   pop_item(edit items)
+}
+
+// No limit counts the repeats of an empty group, so there may be more than a Size can hold.
+fn repeated(take item: Phrase, times: Nat) -> Phrase {
+  if item.events.is_empty() { return item }
+  item.repeated(fraction.to_size(times)) else panic("the passage fits in memory")
 }
 
 fn pop_item<T>(edit items: List<T>) -> T { items.pop() else panic("an item has been added") }

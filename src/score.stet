@@ -1,7 +1,9 @@
 // Reads a score: its settings, and then its phrases and players, with one statement on each line.
 import unicode
 import ./cycle { BeatCount, Cycle }
+import ./fraction { Fraction }
 import ./instrument { Instrument, Range, Transposition }
+import ./limits { Tally }
 import ./passage { Passage }
 import ./phrase { Note, Phrase, end_to_end, is_same_music }
 import ./pitch { Pitch, piano_key, staff_position }
@@ -108,26 +110,27 @@ type Draft {
   transposition: Transposition? = none,
   range: DeclaredRange? = none,
   passages: List<Passage> = [],
+  beats: Fraction = Fraction.of_whole(0),  // How long those last together.
 }
 
 type DeclaredRange = sounding(Range) | written(Range)
 
 fn parse_players(edit lines: Deque<Line>, settings: Settings) -> List<Player> {
   var context = Context { scale: settings.scale, beats_per_bar: settings.cycle.beats() }
-  var drafts = List<Draft>()
+  var drafts = List<Draft>(), tally = Tally.new(settings.cycle)
   loop {
     var line = lines.pop_front() else break
     keyword = line.next()
     match keyword.text {
-      "phrase" => define_phrase(edit line, edit context)
-      "player" => drafts.push(begin_player(edit line, drafts))
+      "phrase" => define_phrase(edit line, edit context, edit tally)
+      "player" => drafts.push(begin_player(edit line, drafts, edit tally))
       "written" => set_once(
         edit current(edit drafts, keyword).transposition,
         parse_transposition(edit line),
         keyword,
       )
       "range" => set_once(edit current(edit drafts, keyword).range, parse_range(edit line), keyword)
-      "play" => current(edit drafts, keyword).passages.push(shorthand.parse(edit line, context))
+      "play" => current(edit drafts, keyword).add_passage(edit line, context, edit tally)
       "title" | "home" | "scale" | "cycle" => {
         fail keyword.place.mistake("`{keyword.text}` has to come before the phrases and players")
       }
@@ -137,7 +140,7 @@ fn parse_players(edit lines: Deque<Line>, settings: Settings) -> List<Player> {
     line.expect_end()
   }
 
-  // No note is made until every line has been read.
+  // No note is made until the whole score is known to be within its limits.
   write_out(drafts, context.phrases)
 }
 
@@ -165,7 +168,7 @@ fn current(drafts: [Draft], keyword: Token) -> edit Draft fails Mistake {
   drafts[drafts.size - 1]
 }
 
-fn define_phrase(edit line: Line, edit context: Context) {
+fn define_phrase(edit line: Line, edit context: Context, edit tally: Tally) {
   name = line.next()
   if not shorthand.is_phrase_name(name.text) {
     fail name.unexpected("a name that starts with a letter, and isn't a step, `bar` or `bars`")
@@ -176,10 +179,25 @@ fn define_phrase(edit line: Line, edit context: Context) {
   }
 
   line.expect_token("=")
-  context.phrases[name.text] = shorthand.parse(edit line, context)
+  context.phrases[name.text] = parse_passage(edit line, context, edit tally)
 }
 
-fn begin_player(edit line: Line, others: [Draft]) -> Draft {
+fn parse_passage(edit line: Line, context: Context, edit tally: Tally) -> Passage {
+  place = line.place()
+  passage = shorthand.parse(edit line, context)
+  tally.add_signs(passage.extent().signs, place)
+  passage
+}
+
+fn Draft.add_passage(edit self, edit line: Line, context: Context, edit tally: Tally) {
+  place = line.place()
+  passage = parse_passage(edit line, context, edit tally)
+  @beats = @beats.plus(passage.extent().beats)
+  tally.reach(@beats, place)
+  @passages.push(passage)
+}
+
+fn begin_player(edit line: Line, others: [Draft], edit tally: Tally) -> Draft {
   place = line.place()
   name = line.rest("the player's name")
   key = unicode.name_key(name)
@@ -187,6 +205,7 @@ fn begin_player(edit line: Line, others: [Draft]) -> Draft {
     fail place.mistake("there's already a player named {twin.name}")
   }
 
+  tally.add_player(place)
   Draft { name, place }
 }
 

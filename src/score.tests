@@ -107,3 +107,48 @@ test "any score may be filled to the last bar within 2,000,000 beats, and no fur
     expect_full(meant, "play 0:{gap}", last, too_many_beats)
   }
 }
+
+const huge = "9".repeat(40)
+
+fn solo(lines: Str) -> Text {
+  "home D4\nscale 1\ncycle 4\nplayer A\nrange C4 to C7\n{lines}"
+}
+
+test "a slip in a number is reported on its line, however large it is" {
+  number = each("42949672", "4294967296", "99999999999999999999", huge)
+  item = each("0*{number}", "(1*{number}):4", "(|)*1000*{number}")
+  expect mistake(solo("play 1\nplay {item}")) == "7:6: {too_many_signs}"
+  expect mistake(solo("phrase a = {item}")) == "6:12: {too_many_signs}"
+
+  length = each("0:{number} bars", "1@1/{number}", "(1*2000000):{number}")
+  expect mistake(solo("play {length}")) == "6:6: {too_many_beats}"
+}
+
+test "a phrase counts where it's defined, and again wherever it's used" {
+  lines = "phrase a = 0*500000\nphrase b = a a\nplay [a]"
+  expect mistake(solo("{lines}\nphrase c = 1")) == "9:12: {too_many_signs}"
+}
+
+test "exactly 2,000,000 beats are allowed, and a bar that's begun counts in full" {
+  expect mistake(solo("play 0:500000 bars")) == "no mistake"
+  expect mistake(solo("play 0:500000 bars\nplay 0@{huge}")) == "7:6: {too_many_beats}"
+  expect mistake(solo("play 0:250000 bars\nplayer B\nrange C4 to C7")) == "no mistake"
+  expect mistake(solo("play 0:166666 bars 0@9\nplayer B\nplayer C")) == "8:8: {too_many_beats}"
+}
+
+test "only the final length counts, and only what's played has one" {
+  lines = each(
+    "play (0:9999999):4",
+    "play 0:{huge} bars@{huge}",
+    "phrase a = 0:{huge} bars\nplay a:4",
+    "play ()*{huge} 0:4",
+  )
+  expect lengths(parse(solo(lines)).players[0].melody) == "4"
+}
+
+test "going over a limit ranks with a line that can't be read" {
+  over = each("play 0*2000001", "play 0:2000001")
+  expect mistake(solo("play 9\n{over}")).starts_with("6:6: expected")
+  expect mistake(solo("{over}\nplay 9")).starts_with("6:6: this takes")
+  expect mistake(solo("play - |\nplayer Rangeless\n{over}")).starts_with("8:6: this takes")
+}

@@ -117,12 +117,7 @@ fn parse_suffixes(edit line: Line, edit passage: Passage, context: Context) {
     } else if line.eat("_") {
       :shift(-1)
     } else if eat_before_number(edit line, "*") {
-      times = whole(parse_count(edit line))
-      if passage.extent().signs.mul(times).compare(whole(Size.max_items())) > 0 {
-        fail suffix.place.mistake("that's more notes than memory can hold")
-      }
-
-      :repeat(times)
+      :repeat(parse_positive(edit line))
     } else if eat_before_number(edit line, "@") {
       :speed(parse_fraction(edit line))
     } else if eat_before_number(edit line, ":") {

@@ -48,7 +48,6 @@ test "nothing can vanish or last forever" {
   expect mistake("1{each(":", "@", "*")}0") == "1:3: expected a whole number above 0, but found `0`"
   expect mistake("1:1/0") == "1:5: expected a whole number above 0, but found `0`"
   expect mistake("1 []") == "1:3: there's no note or rest here to squeeze"
-  expect mistake("1*99999999999999999999") == "1:3: that's more than memory can hold"
 }
 
 test "the marks of other notations aren't misread" {

@@ -2,7 +2,7 @@
 import big { Nat }
 import ./bars { Heard, Sound, intended, total_ticks }
 import ./cycle { Cycle }
-import ./fraction { Positive, whole }
+import ./fraction { Positive }
 import ./phrase { Event, Note, Phrase }
 import ./source { Mistake, Place }
 
@@ -136,8 +136,7 @@ pub spec fn bars_needed(ticks: Int, ticks_per_beat: Positive, cycle: Cycle) -> I
 pub fn Timeline.bar_count(self, cycle: Cycle) -> Nat {
   claim result.value() == bars_needed(@ticks.value(), @ticks_per_beat, cycle)
 
-  end = cycle.position(@ticks, @ticks_per_beat)
-  if end.is_on_bar_line() { end.bars } else { end.bars.add(whole(1)) }
+  cycle.bar_count(@ticks, @ticks_per_beat)
 }
 
 // Adds silence until the timeline lasts this many beats.

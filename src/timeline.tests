@@ -1,4 +1,4 @@
-import ./fraction { Fraction }
+import ./fraction { Fraction, whole }
 import ./helpers { melody_of, mistake_in }
 
 const four_beats = Cycle { groups: [4] }

@@ -12,6 +12,18 @@ play() {
   "$PROGRAM" score > out
 }
 
+# The melody is refused, for the line of the score that has this number, within seconds.
+expect_over_limit() {
+  began=$(date +%s)
+  code=0
+  play "$2" 2> err || code=$?
+  seconds=$(($(date +%s) - began))
+  if [ "$code" != 1 ] || ! grep -q "^score:$1:.*limit of 2,000,000" err || [ "$seconds" -gt 20 ]; then
+    echo "expected line $1 to be over a limit, but got $code after $seconds s: $(cut -c 1-200 err)"
+    exit 1
+  fi
+}
+
 expect_line() {
   grep -qF -- "$1" out || { echo "expected '$1', but the part ends with: $(tail -n 3 out)"; exit 1; }
 }
@@ -30,3 +42,20 @@ expect_line '1 | [D4:1/2 E4:1/2] r r r |'
 # The last two notes each take 1/2^100 of a beat.
 play "$(repeat '[1 ' 100)2$(repeat ']' 100) 3:3 |"
 expect_line 'E4:1/1267650600228229401496703205376] F#4~ F#4~ F#4 |'
+
+# Exactly at both limits.
+play '(1 2 3 5)*500000'
+expect_line '500000 | D4 E4 F#4 A4 |'
+
+play '0:499999 bars 1'
+expect_line '1-499999 | rest 499,999 bars |'
+expect_line '  500000 | D4 r r r |'
+
+# Each of these would take many gigabytes if it were written out before it was measured.
+huge=$(repeat 9 100000)
+expect_over_limit 7 '1 2 3 5
+play (1*4294967296):4'
+expect_over_limit 6 "1*$huge"
+expect_over_limit 6 "(1*2000000):$huge"
+expect_over_limit 7 "(1*2000000)@1/$huge@$huge
+play |"
