@@ -102,30 +102,30 @@ proof fn hear_one_more(pieces: [Piece], piece: Piece, done: [Sound], sound: Soun
   claim heard(pieces + [piece]) == intended(done) + begun(sound, left - piece.ticks.value())
 }
 
-fn gather_into_bars(take beats: List<Beat>, beats_per_bar: Size) -> List<Bar> {
-  proved require beats_per_bar > 0 and beats.size % beats_per_bar == 0
-  claim every bar in result { bar.beats.size == beats_per_bar }
-  claim result.size * beats_per_bar == (old beats).size
+fn gather_into_bars(take beats: List<Beat>, beats_per_bar: Positive) -> List<Bar> {
+  spec full = beats_per_bar.value()
+  proved require beats.size % full == 0
+  claim every bar in result { bar.beats.size == full }
+  claim result.size * full == (old beats).size
   claim identical(beats_in(result), old beats)
 
   var bars = List<Bar>(), open = List<Beat>()
   for at, beat in take beats {
-    invariant open.size < beats_per_bar and bars.size * beats_per_bar + open.size == at
+    invariant open.size < full and bars.size * full + open.size == at
     invariant identical(beats_in(bars) + open, (old beats)[..at])
 
     open.push(beat)
-    if open.size == beats_per_bar { bars.push(Bar { beats: replace(edit open, []) }) }
+    if beats_per_bar.to_u64() == u64(open.size) { bars.push(Bar { beats: replace(edit open, []) }) }
   }
 
   bars
 }
 
 // The sounds have to end on a bar line.
-pub fn split(sounds: [Sound], beats_per_bar: Size, ticks_per_beat: Positive) -> List<Bar> {
-  require beats_per_bar > 0
-  proved require total_ticks(sounds) % (beats_per_bar * ticks_per_beat.value()) == 0
-  claim every bar in result { is_full(bar, beats_per_bar, ticks_per_beat.value()) }
-  claim result.size * beats_per_bar * ticks_per_beat.value() == total_ticks(sounds)
+pub fn split(sounds: [Sound], beats_per_bar: Positive, ticks_per_beat: Positive) -> List<Bar> {
+  proved require total_ticks(sounds) % (beats_per_bar.value() * ticks_per_beat.value()) == 0
+  claim every bar in result { is_full(bar, beats_per_bar.value(), ticks_per_beat.value()) }
+  claim result.size * beats_per_bar.value() * ticks_per_beat.value() == total_ticks(sounds)
   claim heard(pieces_in(beats_in(result))) == intended(sounds)
 
   gather_into_bars(split_into_beats(sounds, ticks_per_beat), beats_per_bar)

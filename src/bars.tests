@@ -13,7 +13,7 @@ fn note(ticks: Size) -> Sound {
 
 // Each piece's ticks, in bars of two beats of six ticks.
 fn outline(sounds: [Sound]) -> Text {
-  split(sounds, 2, whole(6)).map(bar => bar.beats.map(outline_beat).join(", ")).join(" | ")
+  split(sounds, whole(2), whole(6)).map(bar => bar.beats.map(outline_beat).join(", ")).join(" | ")
 }
 
 fn outline_beat(beat: Beat) -> Text {

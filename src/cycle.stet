@@ -2,32 +2,40 @@
 import big { Nat }
 import ./fraction { Fraction, Positive, whole }
 
-pub type BeatCount = Size where it > 0
+// The beats in each group of the cycle, such as 4+2+2 for Adi tala. It may be of any length, since
+// the limit is on the bars that are played.
+pub type Cycle { pub readonly groups: List<Positive>, pub readonly beats: Positive }
+  claim @beats.value() == @groups.sum(group => group.value())
 
-// The beats in each group of the cycle, such as 4+2+2 for Adi tala.
-pub data Cycle { groups: List<BeatCount> } where not groups.is_empty()
+pub fn Cycle.new(groups: [Positive]) -> Cycle {
+  require not groups.is_empty()
+  claim result.groups == groups
+
+  var beats = Nat.zero()
+  for group in groups { beats = beats.add(group) }
+
+  Cycle { groups, beats }
+}
 
 pub Cycle is Shown {
   fn text(self) -> Text {
-    beats = @beats().with_noun("beat", "beats")
+    beats = if @beats == whole(1) { "1 beat" } else { "{@beats.decimal().with_commas()} beats" }
     if @groups.size == 1 { return beats }
     "{beats} ({@groups.map(group => "{group}").join("+")})"
   }
 }
 
-pub fn Cycle.beats(self) -> BeatCount { @groups.sum() }
-
 // The whole bars, then the whole beats, and then the part of a beat that have gone by.
 pub data Position { bars: Nat, beats: Nat, within_beat: Fraction }
 
 pub spec fn Cycle.bar_ticks(self, ticks_per_beat: Positive) -> Int {
-  @groups.sum() * ticks_per_beat.value()
+  @beats.value() * ticks_per_beat.value()
 }
 
 // Counting out the position's bars, beats and part of a beat takes just this many ticks.
 pub spec fn Position.is_at(self, ticks: Int, cycle: Cycle, ticks_per_beat: Positive) -> Bool {
-  beats = @bars.value() * cycle.groups.sum() + @beats.value()
-  @beats.value() < cycle.groups.sum()
+  beats = @bars.value() * cycle.beats.value() + @beats.value()
+  @beats.value() < cycle.beats.value()
     and @within_beat.denominator == ticks_per_beat
     and @within_beat.numerator.value() < ticks_per_beat.value()
     and beats * ticks_per_beat.value() + @within_beat.numerator.value() == ticks
@@ -38,7 +46,7 @@ pub fn Cycle.position(self, ticks: Nat, ticks_per_beat: Positive) -> Position {
   claim result.is_on_bar_line() == (ticks.value() % @bar_ticks(ticks_per_beat) == 0)
 
   beats = fraction.divide(ticks, ticks_per_beat)
-  bars = fraction.divide(beats.quotient, whole(@beats()))
+  bars = fraction.divide(beats.quotient, @beats)
   spec into_bar = bars.remainder.value() * ticks_per_beat.value() + beats.remainder.value()
   proof big.division_is_unique(
     ticks.value(),
@@ -81,6 +89,7 @@ pub Position is Shown {
   }
 }
 
-expect "{Cycle { groups: [4, 2, 2] }}" == "8 beats (4+2+2)"
-expect "{Cycle { groups: [3, 4] }.position(whole(0), whole(6))}" == "bar 1, beat 1"
-expect "{Cycle { groups: [3, 4] }.position(whole(58), whole(6))}" == "bar 2, beat 3 + 2/3"
+expect "{Cycle([1].map(whole))}" == "1 beat"
+expect "{Cycle([4, 2, 2].map(whole))}" == "8 beats (4+2+2)"
+expect "{Cycle([3, 4].map(whole)).position(whole(0), whole(6))}" == "bar 1, beat 1"
+expect "{Cycle([3, 4].map(whole)).position(whole(58), whole(6))}" == "bar 2, beat 3 + 2/3"

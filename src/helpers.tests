@@ -1,5 +1,5 @@
 // Helpers that several modules' tests share.
-import ./fraction { Fraction }
+import ./fraction { Fraction, whole }
 import ./passage { Passage }
 import ./phrase { Phrase }
 import ./pitch { Pitch }
@@ -26,7 +26,7 @@ pub fn passage_of(text: Str) -> Passage {
   var line = Line.new(1, text)
   shorthand.parse(edit line, shorthand.Context {
     scale: scale_of("1 2 b3 4 5 6"),
-    beats_per_bar: 4,
+    beats_per_bar: whole(4),
   })
 }
 

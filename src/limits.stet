@@ -12,7 +12,7 @@ pub type Tally { cycle: Cycle, signs: Nat, players: Size, bars: Nat }
   claim @signs.value() <= 2_000_000 and @beats_for(@players, @bars.value()) <= 2_000_000
 
 spec fn Tally.beats_for(self, players: Int, bars: Int) -> Int {
-  players * bars * @cycle.groups.sum()
+  players * bars * @cycle.beats.value()
 }
 
 pub fn Tally.new(cycle: Cycle) -> Tally {
@@ -66,7 +66,7 @@ pub fn Tally.reach(edit self, length: Fraction, place: Place) {
 }
 
 fn Tally.check_beats(self, players: Size, bars: Nat, place: Place) {
-  if whole(players).mul(bars).mul(whole(@cycle.beats())).compare(whole(max_beats)) > 0 {
+  if whole(players).mul(bars).mul(@cycle.beats).compare(whole(max_beats)) > 0 {
     limit = "{max_beats.with_commas()} beats in all"
     fail place.mistake("this takes the parts over their limit of {limit}")
   }

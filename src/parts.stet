@@ -1,7 +1,7 @@
 // Turns a score into a barred part for each player.
 import big { Nat }
 import ./bars { Bar, beats_in, heard, pieces_in }
-import ./fraction { Positive, whole }
+import ./fraction { Positive }
 import ./instrument { Instrument }
 import ./outliers { Outlier, notes_outside }
 import ./phrase { Note }
@@ -21,7 +21,7 @@ pub type Part {
 }
   claim @instrument.transposition.may_write_home(@settings.home, @written_home)
   claim every bar in @bars {
-    bars.is_full(bar, @settings.cycle.groups.sum(), @ticks_per_beat.value())
+    bars.is_full(bar, @settings.cycle.beats.value(), @ticks_per_beat.value())
   }
 
 // The pitch that the player reads.
@@ -47,7 +47,7 @@ pub fn Part.is_in_range(self, note: Note) -> Bool {
 // With its ties added up, the part is this player's melody, and then silence to its last bar line.
 // It lists just the notes that are out of range, each at its bar and beat.
 spec fn Part.is_faithful_to(self, player: Player, settings: Settings) -> Bool {
-  ticks = @bars.size * settings.cycle.groups.sum() * @ticks_per_beat.value()
+  ticks = @bars.size * settings.cycle.beats.value() * @ticks_per_beat.value()
   silence = ticks - phrase.total_ticks(player.melody.events)
   strays = notes_outside(meaning(player.melody.events), settings.home, player.instrument.range)
   @name == player.name
@@ -129,9 +129,9 @@ fn Part.new(player: Player, settings: Settings, take timeline: Timeline, bar_cou
   claim result.bars.size == bar_count.value()
   claim result.is_faithful_to(player, settings)
 
-  beats_per_bar = settings.cycle.beats()
-  timeline.fill_to(bar_count.mul(whole(beats_per_bar)))
-  spec bar_ticks = beats_per_bar * timeline.ticks_per_beat.value()
+  beats_per_bar = settings.cycle.beats
+  timeline.fill_to(bar_count.mul(beats_per_bar))
+  spec bar_ticks = beats_per_bar.value() * timeline.ticks_per_beat.value()
   proof big.division_is_unique(timeline.ticks.value(), bar_ticks, bar_count.value(), 0)
   Part {
     name: player.name,

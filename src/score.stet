@@ -1,7 +1,7 @@
 // Reads a score: its settings, and then its phrases and players, with one statement on each line.
 import unicode
-import ./cycle { BeatCount, Cycle }
-import ./fraction { Fraction }
+import ./cycle { Cycle }
+import ./fraction { Fraction, Positive }
 import ./instrument { Instrument, Range, Transposition }
 import ./limits { Tally }
 import ./passage { Passage }
@@ -92,14 +92,10 @@ fn parse_scale(edit line: Line) -> Scale {
 }
 
 fn parse_cycle(edit line: Line) -> Cycle {
-  place = line.place()
-  var groups = List<BeatCount>(), beats = 0
+  var groups = List<Positive>()
   loop {
-    group = shorthand.parse_count(edit line)
-    beats += group
-    if beats > Size.max_items() { fail place.mistake("that's more than memory can hold") }
-    groups.push(group)
-    if not line.eat("+") { return Cycle { groups } }
+    groups.push(shorthand.parse_positive(edit line))
+    if not line.eat("+") { return Cycle(groups) }
   }
 }
 
@@ -116,7 +112,7 @@ type Draft {
 type DeclaredRange = sounding(Range) | written(Range)
 
 fn parse_players(edit lines: Deque<Line>, settings: Settings) -> List<Player> {
-  var context = Context { scale: settings.scale, beats_per_bar: settings.cycle.beats() }
+  var context = Context { scale: settings.scale, beats_per_bar: settings.cycle.beats }
   var drafts = List<Draft>(), tally = Tally.new(settings.cycle)
   loop {
     var line = lines.pop_front() else break

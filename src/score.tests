@@ -15,7 +15,7 @@ test "settings come in any order, among comments and blank lines" {
     title: "மழை, cue 4",
     home: named("F#3"),
     scale: scale_of("1 b3 5"),
-    cycle: Cycle { groups: [3, 4] },
+    cycle: Cycle([3, 4].map(fraction.whole)),
   }
 }
 
@@ -144,6 +144,12 @@ test "only the final length counts, and only what's played has one" {
     "play ()*{huge} 0:4",
   )
   expect lengths(parse(solo(lines)).players[0].melody) == "4"
+}
+
+test "a long cycle is over the limit once a bar of it is begun" {
+  cycle = each("2000001", "42949672", "1999999+2", huge, "4+{huge}")
+  expect mistake(solo("play |\nplay 0@9").replace("cycle 4", "cycle {cycle}"))
+    == "7:6: {too_many_beats}"
 }
 
 test "going over a limit ranks with a line that can't be read" {

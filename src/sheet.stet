@@ -57,7 +57,8 @@ fn row_text(part: Part, row: Row) -> Text {
 // A semicolon marks where each group of the cycle ends.
 fn bar_text(part: Part, bar: Bar) -> Text {
   var groups = List<Text>(), start = 0
-  for size in part.settings.cycle.groups {
+  for group in part.settings.cycle.groups {
+    size = fraction.to_size(group)
     groups.push(bar.beats[start..start + size].map(beat => beat_text(part, beat)).join(" "))
     start += size
   }

@@ -71,3 +71,8 @@ test "the tail of a tied note keeps a bar from being silent" {
     3 | rest 1 bar |
     """
 }
+
+test "a part with no bars may have a cycle of any length" {
+  expect sheet_for("", "100000000000000000000+1")
+    .contains("Bar:   100,000,000,000,000,000,001 beats (100000000000000000000+1)\n")
+}

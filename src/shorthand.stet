@@ -9,7 +9,7 @@ import ./scale { Scale, Step }
 import ./source { Line, Token }
 
 // What the words of a melody refer to.
-pub data Context { scale: Scale, beats_per_bar: Size, phrases: Map<Text, Passage> = Map() }
+pub data Context { scale: Scale, beats_per_bar: Positive, phrases: Map<Text, Passage> = Map() }
 
 // A bracket that hasn't been closed yet, and how many items came before it.
 type OpenGroup { bracket: Token, items_before: Size }
@@ -144,7 +144,7 @@ fn eat_before_number(edit line: Line, sign: Str) -> Bool {
 fn parse_beats(edit line: Line, context: Context) -> Fraction {
   amount = parse_fraction(edit line)
   if not line.eat("bars") and not line.eat("bar") { return amount }
-  Fraction { ..amount, numerator: amount.numerator.mul(whole(context.beats_per_bar)) }
+  Fraction { ..amount, numerator: amount.numerator.mul(context.beats_per_bar) }
 }
 
 fn parse_fraction(edit line: Line) -> Fraction {
@@ -153,21 +153,11 @@ fn parse_fraction(edit line: Line) -> Fraction {
   Fraction { numerator, denominator: parse_positive(edit line) }
 }
 
-fn parse_positive(edit line: Line) -> Positive {
+pub fn parse_positive(edit line: Line) -> Positive {
   token = line.next()
   if Nat.parse_decimal(token.text, system.no_limit) is some(number) and not number.is_zero() {
     return number
   }
 
   fail token.unexpected("a whole number above 0")
-}
-
-// Reads a number of things that will each take memory.
-pub fn parse_count(edit line: Line) -> Size {
-  place = line.place()
-  if parse_positive(edit line).to_u64() is some(count) and count <= Size.max_items() {
-    return Int(count)
-  }
-
-  fail place.mistake("that's more than memory can hold")
 }

@@ -1,7 +1,7 @@
 import ./fraction { Fraction, whole }
 import ./helpers { melody_of, mistake_in }
 
-const four_beats = Cycle { groups: [4] }
+const four_beats = Cycle([whole(4)])
 
 fn laid_out(text: Str) -> Timeline { Timeline.new(melody_of(text), four_beats) }
 
