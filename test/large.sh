@@ -59,3 +59,7 @@ expect_over_limit 6 "1*$huge"
 expect_over_limit 6 "(1*2000000):$huge"
 expect_over_limit 7 "(1*2000000)@1/$huge@$huge
 play |"
+
+# It's the last of these players who takes the score over.
+expect_over_limit 100006 "0:20
+$(awk 'BEGIN { for (n = 1; n <= 100000; n++) print "player", n }')"
