@@ -113,13 +113,13 @@ type DeclaredRange = sounding(Range) | written(Range)
 
 fn parse_players(edit lines: Deque<Line>, settings: Settings) -> List<Player> {
   var context = Context { scale: settings.scale, beats_per_bar: settings.cycle.beats }
-  var drafts = List<Draft>(), tally = Tally.new(settings.cycle)
+  var drafts = List<Draft>(), names = Map<Text, Text>(), tally = Tally.new(settings.cycle)
   loop {
     var line = lines.pop_front() else break
     keyword = line.next()
     match keyword.text {
       "phrase" => define_phrase(edit line, edit context, edit tally)
-      "player" => drafts.push(begin_player(edit line, drafts, edit tally))
+      "player" => drafts.push(begin_player(edit line, edit names, edit tally))
       "written" => set_once(
         edit current(edit drafts, keyword).transposition,
         parse_transposition(edit line),
@@ -193,15 +193,15 @@ fn Draft.add_passage(edit self, edit line: Line, context: Context, edit tally: T
   @passages.push(passage)
 }
 
-fn begin_player(edit line: Line, others: [Draft], edit tally: Tally) -> Draft {
+// The names so far are kept by their keys, which ignore case.
+fn begin_player(edit line: Line, edit names: Map<Text, Text>, edit tally: Tally) -> Draft {
   place = line.place()
   name = line.rest("the player's name")
   key = unicode.name_key(name)
-  if others.first_where(other => unicode.name_key(other.name) == key) is some(twin) {
-    fail place.mistake("there's already a player named {twin.name}")
-  }
+  if names.get(key) is some(twin) { fail place.mistake("there's already a player named {twin}") }
 
   tally.add_player(place)
+  names[key] = name
   Draft { name, place }
 }
 
