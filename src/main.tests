@@ -130,6 +130,13 @@ test "one player's part can be picked out" with scenarios {
   })
 }
 
+test "each player who's named gets a part" with scenarios {
+  with_tool(() => {
+    expect run_command("duet -p Flute -p Horn")
+      == CommandResult { stdout: "{flute_part()}\n\n{horn_part()}" }
+  })
+}
+
 test "one player's part has the whole score's bars, and only its own reports" with scenarios {
   with_tool(() => {
     write_file("wide", "{duet} 1___ 0:2 bars")
