@@ -137,6 +137,51 @@ test "each player who's named gets a part" with scenarios {
   })
 }
 
+const trio = """
+  home C4
+  scale 1 2 3 4 5 6 7
+  cycle 4
+  player Flute
+  range C4 to C7
+  play 1 2
+  player Oboe
+  range C4 to D4
+  play 5:6
+  player Horn
+  written C4 sounds F3
+  range C3 to C6
+  play 0 3''
+  """
+
+type Name = flute | oboe | horn | tuba  // The trio has no tuba.
+type Names = List<Name> where 1 <= it.size <= 5
+
+test "naming several players gives what naming each does, in the score's order" (names: Names)
+    with scenarios {
+  options = names.map(name => "-p {name.name}").join(" ")
+  with_tool(() => {
+    write_file("trio", trio)
+    var (files, folders) = disk_contents()
+    (printed, saved) = (run_command("trio {options}"), run_command("trio -o . {options}"))
+    expect saved == CommandResult { ..printed, stdout: "" }
+    if names.has(:tuba) {
+      expect printed == refused("no player is named tuba; the score has Flute, Oboe, Horn")
+    } else {
+      wanted = ["Flute", "Oboe", "Horn"].filter(player => options.contains(player.lower_ascii()))
+      singly = wanted.map(player => run_command("trio -p {player}"))
+      expect printed == CommandResult {
+        exit_code: if names.all(name => name is :flute) { 0 } else { 3 },
+        stdout: singly.map(run => run.stdout).join("\n\n"),
+        stderr: singly.map(run => run.stderr).join(""),
+      }
+
+      for at, player in wanted { files["{player}.txt"] = singly[at].stdout.bytes }
+    }
+
+    expect disk_contents() == (files, folders)
+  })
+}
+
 test "one player's part has the whole score's bars, and only its own reports" with scenarios {
   with_tool(() => {
     write_file("wide", "{duet} 1___ 0:2 bars")
