@@ -9,7 +9,9 @@ Build it with `stet release -o out/parts`, and then:
     out/parts examples/rain.score --player Flute     # prints one
     out/parts examples/rain.score --out tmp/session  # saves each as PLAYER.txt in that folder
 
-With no file, it reads standard input.
+With no file, it reads standard input. Repeat `--player`, or `-p`, for several players: each one's
+part is made once, in the score's order, and only their notes out of range are reported. If any name
+is unknown, nothing is made.
 
 `--out` replaces a file only if its first line is exactly the new part's, which has the player and
 the title. If anything else has the name of a part that's to be saved, it names that and saves

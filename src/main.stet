@@ -10,13 +10,13 @@ import ./source { Mistake, Place }
 
 // Turns a score in scale-degree shorthand into a text part for each player.
 data Options {
-  file: cli.File?,  // the score, which is otherwise read from standard input
-  player: Text?,    // make only this player's part
-  out: cli.File?,   // save each part in this folder, as PLAYER.txt
+  file: cli.File?,      // the score, which is otherwise read from standard input
+  players: List<Text>,  // make only this player's part; repeat it for several
+  out: cli.File?,       // save each part in this folder, as PLAYER.txt
 } where out is none or file is not none, "--out needs a SCORE, to be sure that no part replaces it"
 
 Options is cli.Cli {
-  file as "SCORE", player as "-p --player NAME", out as "-o --out FOLDER"
+  file as "SCORE", players as "-p --player NAME", out as "-o --out FOLDER"
 }
 
 // The options ask for something that can't be done with this score.
@@ -42,14 +42,15 @@ fn read_score(options: Options) -> Text {
   io.read_stdin().into_text() else fail io.error("standard input", :not_utf8)
 }
 
-fn only_player(arranged: [Part], name: Str) -> List<Part> {
-  chosen = arranged.filter(part => unicode.name_key(part.name) == unicode.name_key(name))
-  if chosen.is_empty() {
-    names = arranged.map(part => part.name).join(", ")
-    fail Refusal { message: "no player is named {name}; the score has {names}" }
+fn only_players(arranged: [Part], names: [Text]) -> List<Part> {
+  known = Set.of(arranged.map(part => unicode.name_key(part.name)))
+  if names.first_where(name => not known.has(unicode.name_key(name))) is some(unknown) {
+    players = arranged.map(part => part.name).join(", ")
+    fail Refusal { message: "no player is named {unknown}; the score has {players}" }
   }
 
-  chosen
+  wanted = Set.of(names.map(name => unicode.name_key(name)))
+  arranged.filter(part => wanted.has(unicode.name_key(part.name)))
 }
 
 // A player who doubles may be called "Flute/Piccolo".
@@ -131,12 +132,17 @@ fn run(options: Options) -> Outcome {
   // A run that makes parts always ends with the range reports, which decide its outcome.
   claim if succeeds { last report_outliers returned outcome and outcome == result }
   claim before report_outliers(_, written) {
-    options.player is not none or (last parts.arrange returned all and identical(all, written))
+    not options.players.is_empty() or (last parts.arrange returned all and identical(all, written))
   }
 
   arranged = parts.arrange(score.parse(read_score(options)))
   all_names = arranged.map(file_name)
-  chosen = if options.player is some(name) { only_player(arranged, name) } else { arranged }
+  chosen = if options.players.is_empty() {
+    arranged
+  } else {
+    only_players(arranged, options.players)
+  }
+
   if options.out is some(folder) {
     score_path = options.file?.path() else panic("--out needs a SCORE")
     save_parts(chosen, all_names, folder.path(), score_path)
