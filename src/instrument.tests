@@ -25,6 +25,11 @@ test "a transposed key is respelled if that saves accidentals" {
   expect home_for("Bb3", "F#4", "1 2 b3 4 5 b6 b7") == "G#4"
 }
 
+test "a player isn't handed a key that nobody reads" {
+  expect home_for("Bb2", "Eb3", "1 bb3 4 5 bb7") == "F4"  // And not E#.
+  expect home_for("A3", "Ab3", "1 2 3 #4 5 6 7") == "B3"  // And not Cb.
+}
+
 test "a key with a natural home note is respelled in either direction" {
   expect home_for("Bb3", "Eb4", "1 b2 bb3 4 5 b6 bb7") == "E#4"  // Kanakangi
   expect home_for("Bb3", "A3", "1 #2 3 #4 5 #6 7") == "Cb4"      // Rasikapriya
