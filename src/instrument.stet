@@ -27,16 +27,31 @@ pub fn Transposition.to_sounding(self, written: Pitch) -> Pitch {
   written.raised_by(@written.interval_to(@sounds))
 }
 
-// The pitch that's read for the home note sounds right, and is at most one letter from where the
-// transposition puts it. If that's just some octaves away, it keeps the arranger's spelling.
-pub spec fn Transposition.may_write_home(self, home: Pitch, written_home: Pitch) -> Bool {
+// The pitch sounds as the home note, and is at most one letter from where the transposition puts
+// it.
+spec fn Transposition.spells_home(self, home: Pitch, written: Pitch) -> Bool {
   letters = staff_position(@written) - staff_position(@sounds)
-  respelling = staff_position(written_home) - staff_position(home) - letters
+  respelling = staff_position(written) - staff_position(home) - letters
+  @key_heard(written) == piano_key(home) and -1 <= respelling <= 1
+}
+
+// Players know a white key by its letter, and a black one as one sharp or flat.
+spec fn has_usual_name(pitch: Pitch) -> Bool {
+  is_black = piano_key(pitch).floor_mod(12) is 1 | 3 | 6 | 8 | 10
+  pitch.sharps.abs() == if is_black { 1 } else { 0 }
+}
+
+// A part that's only some octaves away keeps the arranger's spelling. Any other has a usual name
+// for its home note, unless no spelling has one.
+pub spec fn Transposition.may_write_home(self, home: Pitch, written_home: Pitch) -> Bool {
   is_octaves = @written.letter == @sounds.letter and @written.sharps == @sounds.sharps
-  @key_heard(written_home) == piano_key(home)
-    and -1 <= respelling <= 1
+  @spells_home(home, written_home)
     and if is_octaves {
       written_home.letter == home.letter and written_home.sharps == home.sharps
+    } else {
+      has_usual_name(written_home) or every other: Pitch {
+        if @spells_home(home, other) { not has_usual_name(other) }
+      }
     }
 }
 
