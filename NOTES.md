@@ -3,9 +3,6 @@
 ## Open questions
 SPEC.md is a brief, so these were decided without the owner.
 
-- **Should a key ever be respelled to E#, B#, Cb or Fb?** Yes, if that saves accidentals. Kanakangi
-  on a written F has seven flats, so it's printed on E#, with five sharps. Only the scale is
-  counted, so an `n3` there is printed as G##, where F would have had A.
 - **Should a second `--out` be refused?** It isn't. The last one counts, with no warning, and
   nothing is saved in the other folder.
 
@@ -13,7 +10,8 @@ SPEC.md is a brief, so these were decided without the owner.
 1. Every bar adds up to exactly the beats of the cycle. Nothing is rounded.
 2. The tied pieces of a note total the length that I wrote, and no note is lost, added or reordered.
 3. A phrase that I squeeze lasts exactly the beats that I asked for, and keeps its proportions.
-4. What a player reads sounds, on that instrument, at the pitch that I meant.
+4. What a player reads sounds, on that instrument, at the pitch that I meant, however its key is
+   spelled.
 5. Every note outside an instrument's range is reported, and none is ever moved.
 6. A player who counts a long silence comes back in at the right bar.
 7. Saving never replaces a file that isn't this player's part for this title, and a refusal leaves
@@ -30,9 +28,11 @@ SPEC.md is a brief, so these were decided without the owner.
 - A score has one home note, one scale and one cycle. Changes within a piece will come later.
 - A pitch is spelled by its step: step 3 is always two letters above the home note, even if that
   takes a triple sharp or flat, as Bbbb does in Kanakangi on Gb.
-- A part that's transposed into another key is respelled as a whole, one letter up or down, if that
-  gives its scale fewer accidentals, as Ab for G#. A part in the arranger's own key keeps his
-  spelling.
+- A part that's transposed into another key is spelled, as a whole, on the letter that the
+  transposition gives, or the one below or above. A home note of E#, B#, Cb or Fb, or with more than
+  one sharp or flat, is passed over unless all three are like that. Of the rest, the one that gives
+  the scale the fewest accidentals is chosen, as Ab for G#, and a tie goes to the first in that
+  order. A part in the arranger's own key keeps his spelling.
 - A bare step that the scale leaves out is a mistake. With an accidental, as in `n4`, it's played.
 - A hold lengthens whatever is before it, across brackets, phrases and `play` lines. After a rest
   it's more rest, and at the start of a part it's a mistake.

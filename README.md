@@ -163,7 +163,9 @@ of memory.
 - The pitch that a player reads sounds, on the declared instrument, at the note's interval above
   the home note, and has the letter that its step calls for, counting from the part's home note.
   That home note is at most one letter from where the transposition puts it, and keeps the
-  arranger's spelling if the instrument only transposes by octaves, or not at all.
+  arranger's spelling if the instrument only transposes by octaves, or not at all. Otherwise it
+  is never E#, B#, Cb or Fb, or a note with more than one sharp or flat, unless all three spellings
+  are like that.
 - The notes that are listed as out of range are exactly those that sound outside it, each with its
   side, and the bar, beat and part of a beat where it begins. A `written` range is turned into the
   pitches that it sounds.
@@ -184,8 +186,8 @@ joined or printed. The program would stop if it did.
 
 - Reading the score: its lines, brackets, suffixes, numbers, pitches and phrase names, and so which
   of the proved operations is applied to what.
-- Choosing the spelling of a key that has the fewest accidentals, and printing fractions in lowest
-  terms.
+- Choosing, among the spellings of a key that are left, the one with the fewest accidentals, and
+  printing fractions in lowest terms.
 - Laying the pieces out on the sheet, with its heading, brackets, bar numbers and counts of silent
   bars.
 - The rest of each message, the exit codes, `--player` and saving, including that a part never

@@ -56,7 +56,7 @@ pub spec fn Transposition.may_write_home(self, home: Pitch, written_home: Pitch)
 }
 
 // The home note as the player reads it. A part that changes key moves to the letter below or above
-// if the scale has fewer accidentals there, so that nobody is handed G# major in place of Ab major.
+// if that's easier to read, so that nobody is handed G# major in place of Ab major.
 pub fn Transposition.written_home(self, home: Pitch, scale: Scale) -> Pitch {
   claim @may_write_home(home, result)
 
@@ -66,14 +66,21 @@ pub fn Transposition.written_home(self, home: Pitch, scale: Scale) -> Pitch {
   var best = exact
   for letters in [-1, 1] {
     respelled = exact.raised_by(Interval { letters, semitones: 0 })
-    if accidental_count(respelled, scale) < accidental_count(best, scale) { best = respelled }
+    if difficulty(respelled, scale) < difficulty(best, scale) { best = respelled }
   }
 
   best
 }
 
-fn accidental_count(home: Pitch, scale: Scale) -> Int {
-  scale.intervals.sum(interval => home.raised_by(interval).sharps.abs())
+// An awkward home note is worse than any number of accidentals in the scale.
+fn difficulty(home: Pitch, scale: Scale) -> (Bool, Int) {
+  (is_awkward(home), scale.intervals.sum(interval => home.raised_by(interval).sharps.abs()))
+}
+
+fn is_awkward(home: Pitch) -> Bool {
+  claim result == not has_usual_name(home)
+
+  home.sharps.abs() > 1 or (home.letter, home.sharps) is (:e | :b, 1) | (:c | :f, -1)
 }
 
 pub type Side = below | above

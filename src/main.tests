@@ -47,6 +47,42 @@ test "every part is printed, from a file or from standard input" with scenarios 
   })
 }
 
+fn sheet_of(player: Str, home: Str, scale: Str, bars: Str) -> Text {
+  "{player}\n\nHome:  {home}\nScale: {scale}\nBar:   4 beats\n\n{legend}\n\n{bars}\n"
+}
+
+test "a transposed part is printed in a key that's read, and others in mine" with scenarios {
+  tenor = """
+    home Eb3
+    scale 1 bb3 4 5 bb7
+    cycle 4
+    player Tenor sax
+    written C4 sounds Bb2
+    range Bb3 to F6 written
+    play 1 3 n3 5
+    """
+  kalyani = """
+    home Ab3
+    scale 1 2 3 #4 5 6 7
+    cycle 4
+    player Clarinet in A
+    written C4 sounds A3
+    range E3 to C7 written
+    play 1 2 4 1'
+    player Cello
+    range C2 to A5
+    play 1 2 4 1'
+    """
+  sax = sheet_of("Tenor sax", "F4 (sounds Eb3)", "F Abb Bb C Ebb", "1 | F4 Abb4 A4 C5 |")
+  clarinet =
+    sheet_of("Clarinet in A", "B3 (sounds Ab3)", "B C# D# E# F# G# A#", "1 | B3 C#4 E#4 B4 |")
+  cello = sheet_of("Cello", "Ab3", "Ab Bb C D Eb F G", "1 | Ab3 Bb3 D4 Ab4 |")
+  with_tool(() => {
+    expect run_command("", input: tenor) == CommandResult { stdout: sax }
+    expect run_command("", input: kalyani) == CommandResult { stdout: "{clarinet}\n\n{cello}" }
+  })
+}
+
 test "a line that follows a word processor's soft line break isn't lost" with scenarios {
   with_tool(() => {
     expected = run_command("duet")
