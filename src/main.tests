@@ -189,6 +189,16 @@ const trio = """
   play 0 3''
   """
 
+test "a player who's named twice gets one part, and one who isn't gets no report" with scenarios {
+  flute_sheet = sheet_of("Flute", "C4", "C D E F G A B", "1 | C4 D4 r r |\n2 | rest 1 bar |")
+  horn_sheet =
+    sheet_of("Horn", "G4 (sounds C4)", "G A B C D E F#", "1 | r B4 r r |\n2 | rest 1 bar |")
+  with_tool(() => {
+    expect run_command("-p Horn --player flute -p Horn", input: trio.trim_suffix("''"))
+      == CommandResult { stdout: "{flute_sheet}\n\n{horn_sheet}" }
+  })
+}
+
 type Name = flute | oboe | horn | tuba  // The trio has no tuba.
 type Names = List<Name> where 1 <= it.size <= 5
 
@@ -270,6 +280,10 @@ test "saving one cue doesn't replace another cue's parts" with scenarios {
       "nothing was saved, since session/Flute.txt isn't a part headed `Flute - First Rain, cue 5`"
     )
     expect read_file("session/Flute.txt") == run_command("cue4 -p Flute").stdout
+
+    write_file("cue4", "title First Rain, cue 4\n{duet} 1")
+    expect run_command("cue4 --out session") == CommandResult {}
+    expect read_file("session/Horn.txt") == run_command("cue4 -p Horn").stdout
   })
 }
 
