@@ -5,6 +5,10 @@ SPEC.md is a brief, so these were decided without the owner.
 
 - **Should a second `--out` be refused?** It isn't. The last one counts, with no warning, and
   nothing is saved in the other folder.
+- **Should a number's digits be limited?** They aren't, since no score within the two limits may be
+  refused for its size. Lengths are exact, so a score of megabytes with such speeds is slow to
+  measure: two speeds of a million digits take about 10 s to refuse, as does one of 10,000 digits
+  among two million typed notes. Within the limits, `(1*2000000)` at such a speed runs out of memory.
 
 ## Rules that must always hold
 1. Every bar adds up to exactly the beats of the cycle. Nothing is rounded.

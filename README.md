@@ -128,7 +128,7 @@ A score has two limits, and exactly 2,000,000 is allowed in each.
 Going over is a mistake in the score, even with `--player`. It's reported on the first line that
 takes the score over, which may be a `player` line, and before any note is made.
 
-Two million notes take about two seconds and 800 MB. Numbers may have any length, and every note's
+Two million notes take up to three seconds and about 1 GB. Numbers may have any length, and every note's
 length is kept exactly, so a great many notes at a speed that has thousands of digits can still use
 up the memory. Then the command exits with 102, or the system stops it.
 
@@ -198,4 +198,5 @@ to three players of unequal length, several `play` lines, named phrases, lengths
 both kinds of range, comments and any line endings. It reads each printed part back as its player
 would, and compares the notes, their spellings and times, the range reports, any mistake in timing
 and the exit code with what the shorthand meant. src/composer.tests writes the scores, and
-src/sight_reading.tests reads the parts.
+src/sight_reading.tests reads the parts. Other tests fill such scores up to each limit, and then
+just past it.

@@ -102,6 +102,7 @@ pub fn divide_exactly(dividend: Nat, divisor: Positive) -> Nat {
 }
 
 pub fn least_common_multiple(first: Positive, second: Positive) -> Positive {
+  // Most notes take this way, which saves the time of a division.
   if second == first or second.to_u64() == 1 { return first }
   first.mul(divide_exactly(second, first.gcd(second)))
 }

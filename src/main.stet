@@ -11,7 +11,7 @@ import ./source { Mistake, Place }
 // Turns a score in scale-degree shorthand into a text part for each player.
 data Options {
   file: cli.File?,      // the score, which is otherwise read from standard input
-  players: List<Text>,  // make only this player's part; repeat it for several
+  players: List<Text>,  // make only this player's part
   out: cli.File?,       // save each part in this folder, as PLAYER.txt
 } where out is none or file is not none, "--out needs a SCORE, to be sure that no part replaces it"
 
