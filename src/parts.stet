@@ -131,8 +131,6 @@ fn Part.new(player: Player, settings: Settings, take timeline: Timeline, bar_cou
 
   beats_per_bar = settings.cycle.beats
   timeline.fill_to(bar_count.mul(beats_per_bar))
-  spec bar_ticks = beats_per_bar.value() * timeline.ticks_per_beat.value()
-  proof big.division_is_unique(timeline.ticks.value(), bar_ticks, bar_count.value(), 0)
   Part {
     name: player.name,
     settings,
