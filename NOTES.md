@@ -1,43 +1,45 @@
 # Notes
 
 ## Open questions
-SPEC.md is a brief, so these were decided without the owner.
-
-- **Should a second `--out` be refused?** It isn't. The last one counts, with no warning, and
-  nothing is saved in the other folder.
-- **Should a number's digits be limited?** They aren't, since no score within the two limits may be
-  refused for its size. Lengths are exact, so a score of megabytes with such speeds is slow to
-  measure: two speeds of a million digits take about 10 s to refuse, as does one of 10,000 digits
-  among two million typed notes. Within the limits, `(1*2000000)` at such a speed runs out of memory.
+None.
 
 ## Rules that must always hold
-1. Every bar adds up to exactly the beats of the cycle. Nothing is rounded.
+1. Every bar adds up to exactly the beats of its own section's cycle. Nothing is rounded.
 2. The tied pieces of a note total the length that I wrote, and no note is lost, added or reordered.
 3. A phrase that I squeeze lasts exactly the beats that I asked for, and keeps its proportions.
-4. What a player reads sounds, on that instrument, at the pitch that I meant, however its key is
-   spelled.
+4. What a player reads sounds, on that instrument, at the pitch that I meant in the section where
+   the note begins, however its key is spelled.
 5. Every note outside an instrument's range is reported, and none is ever moved.
 6. A player who counts a long silence comes back in at the right bar.
 7. Saving never replaces a file that isn't this player's part for this title, and a refusal leaves
    the folder as it was.
 8. A score that's over a limit is refused within seconds, however large its numbers, and none within
    the limits is refused for its size.
+9. Every part reaches each section at the same bar, and each entry falls exactly where its `at`
+   says, whatever comes before it.
+10. A score with no sections and no tempo gives the parts that it gave before there were any.
 
 ## Other rules
 - A note is split at every beat, so a note of three beats is three tied pieces.
-- No bar is short. Every part is filled with rests to the end of the longest part's last bar, and a
-  pickup is written after a rest.
+- No bar is short. Every part is filled with rests to the end of the last section or, if there are
+  none, of the longest part's last bar. A pickup is written after a rest.
 - A range is given as it sounds, unless it says `written`.
 - A note out of range doesn't stop the parts. It's printed where it was put, marked and reported.
-- A score has one home note, one scale and one cycle. Changes within a piece will come later.
+- The top of a score has to give a home note, a scale and a cycle, even if its first section gives
+  them again. The title can only be given there.
+- A section's name may begin with a digit, and is printed as its `section` line has it. `bar` and
+  `bars` both go with any length.
+- An `at` for the very point that the player has reached adds no rest, so a hold after it ties the
+  note over. In a score with no sections, every `at` names an unknown section.
 - A pitch is spelled by its step: step 3 is always two letters above the home note, even if that
   takes a triple sharp or flat, as Bbbb does in Kanakangi on Gb.
-- A part that's transposed into another key is spelled, as a whole, on the letter that the
+- A part that's transposed into another key is spelled, for a whole section, on the letter that the
   transposition gives, or the one below or above. A home note of E#, B#, Cb or Fb, or with more than
   one sharp or flat, is passed over unless all three are like that. Of the rest, the one that gives
   the scale the fewest accidentals is chosen, as Ab for G#, and a tie goes to the first in that
   order. A part in the arranger's own key keeps his spelling.
 - A bare step that the scale leaves out is a mistake. With an accidental, as in `n4`, it's played.
+  If a line plays several such steps, the first to be played is reported.
 - A hold lengthens whatever is before it, across brackets, phrases and `play` lines. After a rest
   it's more rest, and at the start of a part it's a mistake.
 - Every player starts at bar 1, and needs a range. One with no `play` line rests throughout.
@@ -46,10 +48,14 @@ SPEC.md is a brief, so these were decided without the owner.
 - A phrase can't be defined twice, or be named `bar`, `bars` or like a step, such as `b2`. Its
   name has to be typed the same way each time, even where Tamil has two ways to type one vowel.
 - Going over a limit is reported where the line's shorthand, or the player's name, begins. If a line
-  goes over both limits, it's the one on steps that's named. If that line also can't be read, that's
-  reported instead.
+  goes over both limits, it's the one on steps that's named. If that line also can't be read, or runs
+  past its section's end, that's reported instead. Sections that are too long are reported at the
+  player who takes the parts over the limit. The rest that an `at` adds doesn't count as a step.
+- A number's digits aren't limited. Lengths are exact, so a score with megabytes of digits is slow to
+  measure: two speeds of a million digits take about 10 s to refuse.
 - Players' names are compared without regard to case, and have to differ.
 - A mistake anywhere in the score stops `--player`, even in a part that it leaves out.
+- A second `--out` is refused, even if it names the same folder.
 - `--out` leaves files of other names alone, including the part of a player who has since been
   dropped or renamed. If the name only changed in case, and the disk doesn't tell cases apart, the
   old part has to be removed first. A `/` in a name becomes `-`.
