@@ -11,7 +11,7 @@ Build it with `stet release -o out/parts`, and then:
 
 With no file, it reads standard input. Repeat `--player`, or `-p`, for several players: each one's
 part is made once, in the score's order, and only their notes out of range are reported. If any name
-is unknown, nothing is made.
+is unknown, nothing is made. A second `--out` is refused.
 
 `--out` replaces a file only if its first line is exactly the new part's, which has the player and
 the title. If anything else has the name of a part that's to be saved, it names that and saves

@@ -159,7 +159,7 @@ fn cannot_run(reason: Str) -> Outcome {
 }
 
 fn main() -> u8 {
-  options = cli.read<Options>("parts") catch e { return cli.report(e) }
+  options = cli.read<Options>("parts", reject_repeats: true) catch e { return cli.report(e) }
   outcome = run(options) catch failure {
     match failure {
       Mistake(mistake) => {

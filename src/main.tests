@@ -260,6 +260,17 @@ test "each part can be saved in a file of its own" with scenarios {
   })
 }
 
+test "a second --out is refused, and nothing is saved" with scenarios {
+  second = each("--out b", "-o b", "--out=b", "--out a")
+  with_tool(() => {
+    before = disk_contents()
+    run = run_command("duet --out a {second}")
+    expect run.exit_code == 2 and run.stdout.is_empty()
+    expect run.stderr.contains("was given twice")
+    expect disk_contents() == before
+  })
+}
+
 test "saving replaces earlier parts, and leaves other files alone" with scenarios {
   with_tool(() => {
     for name in ["Flute", "Horn", "Oboe"] { write_file("{name}.txt", "{name}\nearlier") }
