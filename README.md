@@ -65,13 +65,14 @@ and this is the flute's part:
 | `home D4` | The pitch of step 1. Middle C is C4. |
 | `scale 1 2 b3 5 6` | Its steps, with flats and sharps counted from the major scale. Steps may be left out. |
 | `cycle 4+2+2` | The beats in a bar. If they're given in groups, the parts show `;` between those. |
+| `tempo 96` | Optional. The beats in a minute, from 1 to 999. It's printed on each part. |
 | `phrase NAME = …` | Names some shorthand for the lines below. A name is one word of letters and digits. |
 | `player NAME` | Begins a player. The next three lines are about the latest player. |
 | `written C4 sounds Bb3` | Optional. How the instrument transposes. |
 | `range C4 to C7` | Its lowest and highest notes as they sound, or, with `written` after them, as they're read. |
 | `play …` | Adds shorthand to the end of the part. Use as many of these as you like. |
 
-The first four go at the top, and `//` begins a comment.
+The first five go at the top, and `//` begins a comment.
 
 ## The shorthand
 

@@ -47,6 +47,13 @@ test "every part is printed, from a file or from standard input" with scenarios 
   })
 }
 
+test "a tempo is printed under the bar" with scenarios {
+  with_tool(() => {
+    expect run_command("-p Flute", input: "tempo 96\n{duet}")
+      == CommandResult { stdout: flute_part().replace("2 beats\n", "2 beats\nTempo: 96 bpm\n") }
+  })
+}
+
 fn sheet_of(player: Str, home: Str, scale: Str, bars: Str) -> Text {
   "{player}\n\nHome:  {home}\nScale: {scale}\nBar:   4 beats\n\n{legend}\n\n{bars}\n"
 }

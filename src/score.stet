@@ -11,8 +11,11 @@ import ./scale { Scale, Step }
 import ./shorthand { Context }
 import ./source { Line, Mistake, Place, Token }
 
+// In beats a minute.
+pub type Tempo = Int where 1 <= it <= 999
+
 // What all the parts share.
-pub data Settings { title: Text?, home: Pitch, scale: Scale, cycle: Cycle }
+pub data Settings { title: Text?, home: Pitch, scale: Scale, cycle: Cycle, tempo: Tempo? = none }
 
 pub fn Settings.sounding(self, note: Note) -> Pitch {
   claim piano_key(result) == piano_key(@home) + note.above_home.semitones
@@ -36,6 +39,7 @@ pub fn parse(text: Str) -> Score {
 
 fn parse_settings(edit lines: Deque<Line>, end: Place) -> Settings {
   var title: Text? = none, home: Pitch? = none, scale: Scale? = none, cycle: Cycle? = none
+  var tempo: Tempo? = none
   while lines.first() is some(first) and not ends_settings(first.peek()) {
     var line = lines.pop_front() else panic("there's a first line")
     keyword = line.next()
@@ -44,7 +48,10 @@ fn parse_settings(edit lines: Deque<Line>, end: Place) -> Settings {
       "home" => set_once(edit home, parse_pitch(edit line), keyword)
       "scale" => set_once(edit scale, parse_scale(edit line), keyword)
       "cycle" => set_once(edit cycle, parse_cycle(edit line), keyword)
-      else => fail keyword.unexpected("`title`, `home`, `scale`, `cycle`, `phrase` or `player`")
+      "tempo" => set_once(edit tempo, parse_tempo(edit line), keyword)
+      else => {
+        fail keyword.unexpected("`title`, `home`, `scale`, `cycle`, `tempo`, `phrase` or `player`")
+      }
     }
 
     line.expect_end()
@@ -58,6 +65,7 @@ fn parse_settings(edit lines: Deque<Line>, end: Place) -> Settings {
       else fail place.mistake("the score has to begin with a scale, as in `scale 1 2 3 5 6`"),
     cycle: cycle
       else fail place.mistake("the score has to begin with a cycle, as in `cycle 4+2+2`"),
+    tempo,
   }
 }
 
@@ -99,6 +107,15 @@ fn parse_cycle(edit line: Line) -> Cycle {
   }
 }
 
+fn parse_tempo(edit line: Line) -> Tempo {
+  token = line.next()
+  if token.text.parse_digits(10) is some(number) and Tempo.of(number) is some(tempo) {
+    return tempo
+  }
+
+  fail token.unexpected("a whole number from 1 to 999")
+}
+
 // A player whose lines are still being read.
 type Draft {
   name: Text,
@@ -127,7 +144,7 @@ fn parse_players(edit lines: Deque<Line>, settings: Settings) -> List<Player> {
       )
       "range" => set_once(edit current(edit drafts, keyword).range, parse_range(edit line), keyword)
       "play" => current(edit drafts, keyword).add_passage(edit line, context, edit tally)
-      "title" | "home" | "scale" | "cycle" => {
+      "title" | "home" | "scale" | "cycle" | "tempo" => {
         fail keyword.place.mistake("`{keyword.text}` has to come before the phrases and players")
       }
       else => fail keyword.unexpected("`phrase`, `player`, `written`, `range` or `play`")

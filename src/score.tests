@@ -60,6 +60,17 @@ test "mistakes in a setting" {
   expect mistake("title a\u{1b}[2J") == "1:7: a title can't have a control character"
 }
 
+test "a tempo is a whole number from 1 to 999, given once" {
+  tempo = each(1, 96, 999)
+  expect parse("tempo {tempo}\n{solo("")}").settings.tempo == tempo
+  wrong = each("0", "1000", "fast", "-", huge)
+  expect mistake("tempo {wrong}")
+    == "1:7: expected a whole number from 1 to 999, but found `{wrong}`"
+  expect mistake("tempo 96.5") == "1:9: expected the end of the line, but found `.`"
+  expect mistake("tempo 96\ntempo 96") == "2:1: `tempo` is given twice"
+  expect mistake(solo("tempo 96")) == "6:1: `tempo` has to come before the phrases and players"
+}
+
 test "mistakes in a phrase" {
   expect mistake("{opening}phrase a = 1 a")
     == "4:14: no phrase named `a` is defined above this line"

@@ -27,19 +27,23 @@ pub fn first_line(part: Part) -> Text {
 }
 
 fn heading(part: Part) -> Text {
+  warning = if part.outliers.is_empty() { "" } else { "Notes marked ! are out of range.\n" }
+  "{first_line(part)}\n\n{setting_lines(part).join("")}\n{legend}\n{warning}\n"
+}
+
+// The settings as this player reads them.
+fn setting_lines(part: Part) -> List<Text> {
   settings = part.settings
   sounding = if part.written_home == settings.home { "" } else { " (sounds {settings.home})" }
   scale = settings.scale.intervals.map(step => part.written_home.raised_by(step).note_name())
-  warning = if part.outliers.is_empty() { "" } else { "\nNotes marked ! are out of range." }
-  """
-    {first_line(part)}
+  var lines: List<Text> = [
+    "Home:  {part.written_home}{sounding}\n",
+    "Scale: {scale.join(" ")}\n",
+    "Bar:   {settings.cycle}\n",
+  ]
 
-    Home:  {part.written_home}{sounding}
-    Scale: {scale.join(" ")}
-    Bar:   {settings.cycle}
-
-    {legend}{warning}\n\n
-    """
+  if settings.tempo is some(tempo) { lines.push("Tempo: {tempo} bpm\n") }
+  lines
 }
 
 fn bar_numbers(row: Row) -> Text {
