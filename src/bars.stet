@@ -102,31 +102,31 @@ proof fn hear_one_more(pieces: [Piece], piece: Piece, done: [Sound], sound: Soun
   claim heard(pieces + [piece]) == intended(done) + begun(sound, left - piece.ticks.value())
 }
 
-fn gather_into_bars(take beats: List<Beat>, beats_per_bar: Positive) -> List<Bar> {
-  spec full = beats_per_bar.value()
-  proved require beats.size % full == 0
-  claim every bar in result { bar.beats.size == full }
-  claim result.size * full == (old beats).size
+fn gather_into_bars(take beats: List<Beat>, lengths: [Size]) -> List<Bar> {
+  proved require lengths.sum() == beats.size and every length in lengths { length > 0 }
+  claim result.size == lengths.size and every at, bar in result { bar.beats.size == lengths[at] }
   claim identical(beats_in(result), old beats)
 
   var bars = List<Bar>(), open = List<Beat>()
   for at, beat in take beats {
-    invariant open.size < full and bars.size * full + open.size == at
+    invariant bars.size <= lengths.size and lengths[..bars.size].sum() + open.size == at
+    invariant open.is_empty() or (bars.size < lengths.size and open.size < lengths[bars.size])
     invariant identical(beats_in(bars) + open, (old beats)[..at])
 
     open.push(beat)
-    if beats_per_bar.to_u64() == u64(open.size) { bars.push(Bar { beats: replace(edit open, []) }) }
+    if open.size == lengths[bars.size] { bars.push(Bar { beats: replace(edit open, []) }) }
   }
 
   bars
 }
 
-// The sounds have to end on a bar line.
-pub fn split(sounds: [Sound], beats_per_bar: Positive, ticks_per_beat: Positive) -> List<Bar> {
-  proved require total_ticks(sounds) % (beats_per_bar.value() * ticks_per_beat.value()) == 0
-  claim every bar in result { is_full(bar, beats_per_bar.value(), ticks_per_beat.value()) }
-  claim result.size * beats_per_bar.value() * ticks_per_beat.value() == total_ticks(sounds)
+// The lengths are the beats in each bar, and the sounds have to fill them all.
+pub fn split(sounds: [Sound], lengths: [Size], ticks_per_beat: Positive) -> List<Bar> {
+  proved require total_ticks(sounds) == lengths.sum() * ticks_per_beat.value()
+  proved require every length in lengths { length > 0 }
+  claim result.size == lengths.size
+  claim every at, bar in result { is_full(bar, lengths[at], ticks_per_beat.value()) }
   claim heard(pieces_in(beats_in(result))) == intended(sounds)
 
-  gather_into_bars(split_into_beats(sounds, ticks_per_beat), beats_per_bar)
+  gather_into_bars(split_into_beats(sounds, ticks_per_beat), lengths)
 }

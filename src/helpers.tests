@@ -1,4 +1,6 @@
 // Helpers that several modules' tests share.
+import ./cycle { Cycle }
+import ./form { Form, Settings }
 import ./fraction { Fraction, whole }
 import ./passage { Passage }
 import ./phrase { Phrase }
@@ -13,6 +15,17 @@ pub fn step_of(name: Str) -> Step { Step.parse(name) else panic("the test misspe
 
 pub fn scale_of(steps: Str) -> Scale {
   Scale.of_steps(steps.words().map(step_of)) else panic("the test's scale doesn't rise")
+}
+
+// Each section is given as its bars, and the beats in each.
+pub fn form_of(sections: [(Size, Size)]) -> Form {
+  var form = Form.new()
+  for (bars, beats) in sections {
+    settings = Settings { home: named("C4"), scale: scale_of("1"), cycle: Cycle([whole(beats)]) }
+    form.add(none, settings, whole(bars))
+  }
+
+  form
 }
 
 // The length of each event, in beats.

@@ -18,6 +18,7 @@ fn duet(flute: Str, horn: Str) -> List<Part> {
 
 test "every part has as many bars as the longest" {
   expect duet("1", "1:6 2@5").map(part => part.bars.size) == [3, 3]
+  expect duet("1:6 0@7", "").map(part => part.bars.size) == [3, 3]
   expect duet("1:6", "").map(part => part.bars.size) == [2, 2]
 }
 

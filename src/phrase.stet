@@ -7,7 +7,8 @@ import ./fraction { Fraction, Positive, whole }
 import ./pitch { Interval }
 import ./source { Place }
 
-pub data Note { above_home: Interval, place: Place }
+// The home note is that of the section with this index, even if the note is held into another.
+pub data Note { above_home: Interval, place: Place, section: Size = 0 }
 
 pub type Sign =
   | note(Note)
@@ -70,7 +71,7 @@ pub fn Phrase.single(sign: Sign) -> Phrase {
   Phrase { events: [Event { sign, ticks }], ticks_per_beat: whole(1) }
 }
 
-fn Phrase.ticks(self) -> Nat {
+pub fn Phrase.ticks(self) -> Nat {
   claim result.value() == total_ticks(@events)
 
   var total = Nat.zero()
@@ -166,6 +167,7 @@ spec fn is_shifted(after: Sign, before: Sign, octaves: Int) -> Bool {
   :note(note) = before else return after == before
   after is :note(moved)
     and moved.place == note.place
+    and moved.section == note.section
     and moved.above_home.semitones == note.above_home.semitones + 12 * octaves
     and moved.above_home.letters == note.above_home.letters + 7 * octaves
 }

@@ -1,43 +1,59 @@
 // Reads a score: its settings, and then its phrases and players, with one statement on each line.
+import big { Nat }
 import unicode
 import ./cycle { Cycle }
+import ./form { Form, Settings, Tempo }
 import ./fraction { Fraction, Positive }
 import ./instrument { Instrument, Range, Transposition }
 import ./limits { Tally }
 import ./passage { Passage }
-import ./phrase { Note, Phrase, end_to_end, is_same_music }
-import ./pitch { Pitch, piano_key, staff_position }
+import ./phrase { Phrase, end_to_end, is_same_music }
+import ./pitch { Pitch, piano_key }
 import ./scale { Scale, Step }
 import ./shorthand { Context }
 import ./source { Line, Mistake, Place, Token }
 
-// In beats a minute.
-pub type Tempo = Int where 1 <= it <= 999
-
-// What all the parts share.
-pub data Settings { title: Text?, home: Pitch, scale: Scale, cycle: Cycle, tempo: Tempo? = none }
-
-pub fn Settings.sounding(self, note: Note) -> Pitch {
-  claim piano_key(result) == piano_key(@home) + note.above_home.semitones
-  claim staff_position(result) == staff_position(@home) + note.above_home.letters
-
-  @home.raised_by(note.above_home)
-}
-
 pub data Player { name: Text, instrument: Instrument, melody: Phrase }
 
-pub data Score { settings: Settings, players: List<Player> }
+pub data Score { title: Text?, form: Frozen<Form>, players: List<Player> }
 
 pub fn parse(text: Str) -> Score {
   var lines = source.statements(text)
   end = lines.last()?.place() else Place { line: 1, column: 1 }
-  settings = parse_settings(edit lines, end)
+  (title, settings) = parse_settings(edit lines, end)
   players = parse_players(edit lines, settings)
   if players.is_empty() { fail end.mistake("the score has no `player`") }
-  Score { settings, players }
+  Score { title, form: Frozen.of(form_to_fit(players, settings)), players }
 }
 
-fn parse_settings(edit lines: Deque<Line>, end: Place) -> Settings {
+// Counts a bar that's only begun.
+spec fn bars_for(player: Player, cycle: Cycle) -> Int {
+  phrase.total_ticks(player.melody.events).ceil_div(cycle.bar_ticks(player.melody.ticks_per_beat))
+}
+
+// The longest melody needs just this many bars.
+spec fn is_longest(count: Int, players: [Player], cycle: Cycle) -> Bool {
+  (every player in players { bars_for(player, cycle) <= count })
+    and (count == 0 or any player in players { bars_for(player, cycle) == count })
+}
+
+fn form_to_fit(players: [Player], settings: Settings) -> Form {
+  claim result.sections.size == 1 and result.sections[0].settings == settings
+  claim is_longest(result.bars.value(), players, settings.cycle)
+
+  var longest = Nat.zero()
+  for at, player in players {
+    invariant is_longest(longest.value(), players[..at], settings.cycle)
+
+    needed = settings.cycle.bar_count(player.melody.ticks(), player.melody.ticks_per_beat)
+    if needed.compare(longest) > 0 { longest = needed }
+  }
+
+  Form.without_sections(settings, longest)
+}
+
+// Also returns the title.
+fn parse_settings(edit lines: Deque<Line>, end: Place) -> (Text?, Settings) {
   var title: Text? = none, home: Pitch? = none, scale: Scale? = none, cycle: Cycle? = none
   var tempo: Tempo? = none
   while lines.first() is some(first) and not ends_settings(first.peek()) {
@@ -58,8 +74,7 @@ fn parse_settings(edit lines: Deque<Line>, end: Place) -> Settings {
   }
 
   place = lines.first()?.place() else end
-  Settings {
-    title,
+  settings = Settings {
     home: home else fail place.mistake("the score has to begin with a home note, as in `home D4`"),
     scale: scale
       else fail place.mistake("the score has to begin with a scale, as in `scale 1 2 3 5 6`"),
@@ -67,6 +82,8 @@ fn parse_settings(edit lines: Deque<Line>, end: Place) -> Settings {
       else fail place.mistake("the score has to begin with a cycle, as in `cycle 4+2+2`"),
     tempo,
   }
+
+  (title, settings)
 }
 
 fn ends_settings(keyword: Token) -> Bool {

@@ -10,9 +10,9 @@ fn mistake(text: Str) -> Text {
 
 test "settings come in any order, among comments and blank lines" {
   text = "\u{feff}// Reel 2\r\ncycle 3 + 4\r\n\r\ntitle மழை,  cue 4 // draft\r\nscale 1 b3 5\r\nhome F#3\r\n"
-  settings = parse(text + "player Flute\nrange C4 to C7").settings
-  expect settings == Settings {
-    title: "மழை, cue 4",
+  score = parse(text + "player Flute\nrange C4 to C7")
+  expect score.title == "மழை, cue 4"
+  expect score.form.sections[0].settings == Settings {
     home: named("F#3"),
     scale: scale_of("1 b3 5"),
     cycle: Cycle([3, 4].map(fraction.whole)),
@@ -62,7 +62,7 @@ test "mistakes in a setting" {
 
 test "a tempo is a whole number from 1 to 999, given once" {
   tempo = each(1, 96, 999)
-  expect parse("tempo {tempo}\n{solo("")}").settings.tempo == tempo
+  expect parse("tempo {tempo}\n{solo("")}").form.sections[0].settings.tempo == tempo
   wrong = each("0", "1000", "fast", "-", huge)
   expect mistake("tempo {wrong}")
     == "1:7: expected a whole number from 1 to 999, but found `{wrong}`"

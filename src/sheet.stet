@@ -23,21 +23,22 @@ pub fn render(part: Part) -> Text {
 
 // The player and the title, which are all that tell one saved part from another.
 pub fn first_line(part: Part) -> Text {
-  if part.settings.title is some(title) { "{part.name} - {title}" } else { part.name }
+  if part.title is some(title) { "{part.name} - {title}" } else { part.name }
 }
 
 fn heading(part: Part) -> Text {
   warning = if part.outliers.is_empty() { "" } else { "Notes marked ! are out of range.\n" }
-  "{first_line(part)}\n\n{setting_lines(part).join("")}\n{legend}\n{warning}\n"
+  "{first_line(part)}\n\n{setting_lines(part, 0).join("")}\n{legend}\n{warning}\n"
 }
 
-// The settings as this player reads them.
-fn setting_lines(part: Part) -> List<Text> {
-  settings = part.settings
-  sounding = if part.written_home == settings.home { "" } else { " (sounds {settings.home})" }
-  scale = settings.scale.intervals.map(step => part.written_home.raised_by(step).note_name())
+// A section's settings as this player reads them.
+fn setting_lines(part: Part, section: Size) -> List<Text> {
+  settings = part.form.sections[section].settings
+  home = part.written_homes[section]
+  sounding = if home == settings.home { "" } else { " (sounds {settings.home})" }
+  scale = settings.scale.intervals.map(step => home.raised_by(step).note_name())
   var lines: List<Text> = [
-    "Home:  {part.written_home}{sounding}\n",
+    "Home:  {home}{sounding}\n",
     "Scale: {scale.join(" ")}\n",
     "Bar:   {settings.cycle}\n",
   ]
@@ -61,7 +62,7 @@ fn row_text(part: Part, row: Row) -> Text {
 // A semicolon marks where each group of the cycle ends.
 fn bar_text(part: Part, bar: Bar) -> Text {
   var groups = List<Text>(), start = 0
-  for group in part.settings.cycle.groups {
+  for group in part.form.sections[0].settings.cycle.groups {
     size = fraction.to_size(group)
     groups.push(bar.beats[start..start + size].map(beat => beat_text(part, beat)).join(" "))
     start += size
@@ -104,7 +105,7 @@ fn piece_text(part: Part, piece: Piece) -> Text {
 pub fn describe_outlier(part: Part, outlier: Outlier) -> Text {
   claim result.starts_with("{part.name}, {outlier.position}: ")
 
-  sounding = part.settings.sounding(outlier.note)
+  sounding = part.form.sounding(outlier.note)
   written = part.written(outlier.note)
   note = if written == sounding { "{sounding}" } else { "{sounding} (written {written})" }
   problem = "{note} is {outlier.side.name} the sounding range, {part.instrument.range}"

@@ -1,7 +1,7 @@
 // Lays a player's melody out in time, as the notes and silences that are heard.
 import big { Nat }
 import ./bars { Heard, Sound, intended, total_ticks }
-import ./cycle { Cycle }
+import ./form { Form }
 import ./fraction { Positive }
 import ./phrase { Event, Note, Phrase }
 import ./source { Mistake, Place }
@@ -43,32 +43,32 @@ pub spec fn Timeline.lays_out(self, melody: Phrase) -> Bool {
 }
 
 // The event at this index is a bar check that's off a bar line, or a hold with nothing before it.
-spec fn is_mistimed(melody: Phrase, at: Int, cycle: Cycle) -> Bool {
+spec fn is_mistimed(melody: Phrase, at: Int, form: Form) -> Bool {
   event = melody.events.get(at) else return false
   elapsed = phrase.total_ticks(melody.events[..at])
   match event.sign {
-    :bar_check(_) => elapsed % cycle.bar_ticks(melody.ticks_per_beat) != 0
+    :bar_check(_) => not form.is_bar_line(elapsed, melody.ticks_per_beat)
     :hold(_) => elapsed == 0
     :note(_) | :rest => false
   }
 }
 
-pub spec fn keeps_time(melody: Phrase, cycle: Cycle) -> Bool {
-  every at in 0..melody.events.size { not is_mistimed(melody, at, cycle) }
+pub spec fn keeps_time(melody: Phrase, form: Form) -> Bool {
+  every at in 0..melody.events.size { not is_mistimed(melody, at, form) }
 }
 
-pub spec fn is_first_mistimed(place: Place, melody: Phrase, cycle: Cycle) -> Bool {
+pub spec fn is_first_mistimed(place: Place, melody: Phrase, form: Form) -> Bool {
   any at, event in melody.events {
     (event.sign == :bar_check(place) or event.sign == :hold(place))
-      and is_mistimed(melody, at, cycle)
-      and every earlier in 0..at { not is_mistimed(melody, earlier, cycle) }
+      and is_mistimed(melody, at, form)
+      and every earlier in 0..at { not is_mistimed(melody, earlier, form) }
   }
 }
 
-pub fn Timeline.new(melody: Phrase, cycle: Cycle) -> Timeline {
-  claim succeeds == keeps_time(melody, cycle)
+pub fn Timeline.new(melody: Phrase, form: Form) -> Timeline {
+  claim succeeds == keeps_time(melody, form)
   claim if succeeds { result.lays_out(melody) }
-  claim if fails Mistake(mistake) { is_first_mistimed(mistake.place, melody, cycle) }
+  claim if fails Mistake(mistake) { is_first_mistimed(mistake.place, melody, form) }
 
   var timeline = Timeline { sounds: [], ticks: Nat.zero(), ticks_per_beat: melody.ticks_per_beat }
   for at, event in melody.events {
@@ -76,7 +76,7 @@ pub fn Timeline.new(melody: Phrase, cycle: Cycle) -> Timeline {
     invariant intended(timeline.sounds) == meaning(melody.events[..at])
     invariant timeline.ticks.value() == phrase.total_ticks(melody.events[..at])
     invariant timeline.ticks_per_beat == melody.ticks_per_beat
-    invariant every earlier in 0..at { not is_mistimed(melody, earlier, cycle) }
+    invariant every earlier in 0..at { not is_mistimed(melody, earlier, form) }
 
     match event.sign {
       :note(note) => timeline.add(note, event.ticks)
@@ -89,7 +89,7 @@ pub fn Timeline.new(melody: Phrase, cycle: Cycle) -> Timeline {
         timeline.lengthen(event.ticks)
       }
       :bar_check(place) => {
-        position = cycle.position(timeline.ticks, timeline.ticks_per_beat)
+        position = form.position(timeline.ticks, timeline.ticks_per_beat)
         if not position.is_on_bar_line() {
           fail place.mistake("this `|` falls at {position}, and not on a bar line")
         }
@@ -126,17 +126,6 @@ fn Timeline.add_silence(edit self, ticks: Nat) {
   } else {
     @add(none, ticks)
   }
-}
-
-// Counts a bar that's only begun.
-pub spec fn bars_needed(ticks: Int, ticks_per_beat: Positive, cycle: Cycle) -> Int {
-  ticks.ceil_div(cycle.bar_ticks(ticks_per_beat))
-}
-
-pub fn Timeline.bar_count(self, cycle: Cycle) -> Nat {
-  claim result.value() == bars_needed(@ticks.value(), @ticks_per_beat, cycle)
-
-  cycle.bar_count(@ticks, @ticks_per_beat)
 }
 
 // Adds silence until the timeline lasts this many beats.

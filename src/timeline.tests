@@ -1,9 +1,7 @@
 import ./fraction { Fraction, whole }
-import ./helpers { melody_of, mistake_in }
+import ./helpers { form_of, melody_of, mistake_in }
 
-const four_beats = Cycle([whole(4)])
-
-fn laid_out(text: Str) -> Timeline { Timeline.new(melody_of(text), four_beats) }
+fn laid_out(text: Str) -> Timeline { Timeline.new(melody_of(text), form_of([(4, 4)])) }
 
 fn Timeline.outline(self) -> Text {
   names = @sounds.map(sound => {
@@ -38,10 +36,8 @@ test "a bar check says where it fell" {
   expect mistake("1:4 2@3 |") == "1:9: this `|` falls at bar 2, beat 1 + 1/3, and not on a bar line"
 }
 
-test "a bar that's begun is counted, and can be filled" {
-  expect laid_out("1:8").bar_count(four_beats) == whole(2)
+test "a bar that's begun can be filled" {
   var timeline = laid_out("1:8 0@7")
-  expect timeline.bar_count(four_beats) == whole(3)
   timeline.fill_to(whole(12))
   expect timeline.outline() == "note 8, rest 4"
 }

@@ -1,0 +1,124 @@
+// The sections that all the parts share, and where each begins.
+import big { Nat }
+import ./cycle { Cycle, Position }
+import ./fraction { Positive }
+import ./phrase { Note }
+import ./pitch { Pitch, piano_key, staff_position }
+import ./scale { Scale }
+
+// In beats a minute.
+pub type Tempo = Int where 1 <= it <= 999
+
+pub data Settings { home: Pitch, scale: Scale, cycle: Cycle, tempo: Tempo? = none }
+
+// A score that lists no sections is one section with no name.
+pub data Section { name: Text?, settings: Settings, bars: Nat, bars_before: Nat, beats_before: Nat }
+
+pub spec fn Section.beats(self) -> Int { @bars.value() * @settings.cycle.beats.value() }
+
+pub spec fn Section.has_bar(self, index: Int) -> Bool {
+  @bars_before.value() <= index < @bars_before.value() + @bars.value()
+}
+
+pub type Form {
+  pub readonly sections: List<Section>,
+  pub readonly bars: Nat,
+  pub readonly beats: Nat,
+}
+  // Each section begins where those before it end.
+  claim every at, section in @sections {
+    section.bars_before.value() == @sections[..at].sum(earlier => earlier.bars.value())
+      and section.beats_before.value() == @sections[..at].sum(earlier => earlier.beats())
+  }
+
+  claim @bars.value() == @sections.sum(section => section.bars.value())
+  claim @beats.value() == @sections.sum(section => section.beats())
+
+pub fn Form.new() -> Form { Form { sections: [], bars: Nat.zero(), beats: Nat.zero() } }
+
+pub fn Form.add(edit self, name: Text?, settings: Settings, bars: Nat) {
+  claim @sections
+    == old @sections
+      + [Section { name, settings, bars, bars_before: old @bars, beats_before: old @beats }]
+
+  @sections.push(Section { name, settings, bars, bars_before: @bars, beats_before: @beats })
+  @bars = @bars.add(bars)
+  @beats = @beats.add(bars.mul(settings.cycle.beats))
+}
+
+pub fn Form.without_sections(settings: Settings, bars: Nat) -> Form {
+  var form = Form.new()
+  form.add(none, settings, bars)
+  form
+}
+
+pub fn Form.sounding(self, note: Note) -> Pitch {
+  spec home = @sections[note.section].settings.home
+  claim piano_key(result) == piano_key(home) + note.above_home.semitones
+  claim staff_position(result) == staff_position(home) + note.above_home.letters
+
+  @sections[note.section].settings.home.raised_by(note.above_home)
+}
+
+// There's a length for each bar, which is the beats of its own section's cycle.
+pub spec fn Form.has_bar_lengths(self, lengths: [Size]) -> Bool {
+  lengths.size == @bars.value() and every section in @sections {
+    every at, length in lengths {
+      if section.has_bar(at) { length == section.settings.cycle.beats.value() }
+    }
+  }
+}
+
+pub fn Form.bar_lengths(self) -> List<Size> {
+  claim @has_bar_lengths(result) and result.sum() == @beats.value()
+  claim every length in result { length > 0 }
+
+  var lengths = List<Size>()
+  for section in @sections {
+    for _ in 0..fraction.to_size(section.bars) {
+      lengths.push(fraction.to_size(section.settings.cycle.beats))
+    }
+  }
+
+  lengths
+}
+
+spec fn Section.ticks_before(self, ticks_per_beat: Positive) -> Int {
+  @beats_before.value() * ticks_per_beat.value()
+}
+
+// The last section to have begun after this many ticks.
+spec fn Form.section_at(self, ticks: Int, ticks_per_beat: Positive) -> Int? {
+  @sections.find_last_where(section => section.ticks_before(ticks_per_beat) <= ticks)
+}
+
+pub spec fn Form.is_bar_line(self, ticks: Int, ticks_per_beat: Positive) -> Bool {
+  at = @section_at(ticks, ticks_per_beat) else return false
+  section = @sections[at]
+  within = ticks - section.ticks_before(ticks_per_beat)
+  within % section.settings.cycle.bar_ticks(ticks_per_beat) == 0
+}
+
+// The position's bars run through the whole piece, and its beats are those of its own section.
+pub spec fn Form.puts(self, ticks: Int, ticks_per_beat: Positive, position: Position) -> Bool {
+  at = @section_at(ticks, ticks_per_beat) else return false
+  section = @sections[at]
+  cycle = section.settings.cycle
+  within = ticks - section.ticks_before(ticks_per_beat)
+  before = section.bars_before.value() * cycle.bar_ticks(ticks_per_beat)
+  position.is_at(before + within, cycle, ticks_per_beat)
+}
+
+pub fn Form.position(self, ticks: Nat, ticks_per_beat: Positive) -> Position {
+  claim @puts(ticks.value(), ticks_per_beat, result)
+  claim result.is_on_bar_line() == @is_bar_line(ticks.value(), ticks_per_beat)
+
+  begun = @sections.partition_point(
+    section => section.beats_before.mul(ticks_per_beat).compare(ticks) <= 0
+  )
+  section = @sections[begun - 1]
+  within = fraction.subtract(ticks, section.beats_before.mul(ticks_per_beat))
+  var position = section.settings.cycle.position(within, ticks_per_beat)
+  position.bars = position.bars.add(section.bars_before)
+  position
+}
