@@ -1,15 +1,15 @@
-// Reads a score: its settings, and then its phrases and players, with one statement on each line.
+// Reads a score: its outline, and then its phrases and players, with one statement on each line.
 import big { Nat }
 import unicode
 import ./cycle { Cycle }
-import ./form { Form, Settings, Tempo }
-import ./fraction { Fraction, Positive }
+import ./form { Form, Settings }
+import ./fraction { Fraction }
 import ./instrument { Instrument, Range, Transposition }
 import ./limits { Tally }
+import ./outline { Outline, parse_pitch, set_once }
 import ./passage { Passage }
 import ./phrase { Phrase, end_to_end, is_same_music }
-import ./pitch { Pitch, piano_key }
-import ./scale { Scale, Step }
+import ./pitch { piano_key }
 import ./shorthand { Context }
 import ./source { Line, Mistake, Place, Token }
 
@@ -20,7 +20,8 @@ pub data Score { title: Text?, form: Frozen<Form>, players: List<Player> }
 pub fn parse(text: Str) -> Score {
   var lines = source.statements(text)
   end = lines.last()?.place() else Place { line: 1, column: 1 }
-  (title, settings) = parse_settings(edit lines, end)
+  Outline { title, form } = outline.parse(edit lines, end)
+  settings = form.sections[0].settings
   players = parse_players(edit lines, settings)
   if players.is_empty() { fail end.mistake("the score has no `player`") }
   Score { title, form: Frozen.of(form_to_fit(players, settings)), players }
@@ -50,87 +51,6 @@ fn form_to_fit(players: [Player], settings: Settings) -> Form {
   }
 
   Form.without_sections(settings, longest)
-}
-
-// Also returns the title.
-fn parse_settings(edit lines: Deque<Line>, end: Place) -> (Text?, Settings) {
-  var title: Text? = none, home: Pitch? = none, scale: Scale? = none, cycle: Cycle? = none
-  var tempo: Tempo? = none
-  while lines.first() is some(first) and not ends_settings(first.peek()) {
-    var line = lines.pop_front() else panic("there's a first line")
-    keyword = line.next()
-    match keyword.text {
-      "title" => set_once(edit title, line.rest("a title"), keyword)
-      "home" => set_once(edit home, parse_pitch(edit line), keyword)
-      "scale" => set_once(edit scale, parse_scale(edit line), keyword)
-      "cycle" => set_once(edit cycle, parse_cycle(edit line), keyword)
-      "tempo" => set_once(edit tempo, parse_tempo(edit line), keyword)
-      else => {
-        fail keyword.unexpected("`title`, `home`, `scale`, `cycle`, `tempo`, `phrase` or `player`")
-      }
-    }
-
-    line.expect_end()
-  }
-
-  place = lines.first()?.place() else end
-  settings = Settings {
-    home: home else fail place.mistake("the score has to begin with a home note, as in `home D4`"),
-    scale: scale
-      else fail place.mistake("the score has to begin with a scale, as in `scale 1 2 3 5 6`"),
-    cycle: cycle
-      else fail place.mistake("the score has to begin with a cycle, as in `cycle 4+2+2`"),
-    tempo,
-  }
-
-  (title, settings)
-}
-
-fn ends_settings(keyword: Token) -> Bool {
-  keyword.text is "phrase" | "player" | "written" | "range" | "play"
-}
-
-fn set_once<T>(edit setting: T?, take value: T, keyword: Token) {
-  if setting is not none {
-    fail keyword.place.mistake("`{keyword.text}` is given twice")
-  }
-
-  setting = value
-}
-
-fn parse_pitch(edit line: Line) -> Pitch {
-  token = line.next()
-  Pitch.parse(token.text) else fail token.unexpected("a pitch such as `C4`, `F#3` or `Bb2`")
-}
-
-fn parse_scale(edit line: Line) -> Scale {
-  place = line.place()
-  var steps = List<Step>()
-  while not line.is_at_end() {
-    token = line.next()
-    steps.push(
-      Step.parse(token.text) else fail token.unexpected("a step such as `2`, `b3` or `#4`")
-    )
-  }
-
-  Scale.of_steps(steps) else fail place.mistake("expected steps in rising order, each at most once")
-}
-
-fn parse_cycle(edit line: Line) -> Cycle {
-  var groups = List<Positive>()
-  loop {
-    groups.push(shorthand.parse_positive(edit line))
-    if not line.eat("+") { return Cycle(groups) }
-  }
-}
-
-fn parse_tempo(edit line: Line) -> Tempo {
-  token = line.next()
-  if token.text.parse_digits(10) is some(number) and Tempo.of(number) is some(tempo) {
-    return tempo
-  }
-
-  fail token.unexpected("a whole number from 1 to 999")
 }
 
 // A player whose lines are still being read.

@@ -1,0 +1,106 @@
+// Reads the top of a score: its title, its settings and its sections.
+import big { Nat }
+import ./cycle { Cycle }
+import ./form { Form, Settings, Tempo }
+import ./fraction { Positive }
+import ./pitch { Pitch }
+import ./scale { Scale, Step }
+import ./shorthand
+import ./source { Line, Place, Token }
+
+// If the score lists no sections, the form is one with no name and, as yet, no bars.
+pub data Outline { title: Text?, form: Form }
+
+// Leaves the lines from the first phrase or player on.
+pub fn parse(edit lines: Deque<Line>, end: Place) -> Outline {
+  var title: Text? = none, given = Given {}
+  while next_setting(edit lines) is some(found) {
+    var line = found
+    keyword = line.next()
+    if keyword.text == "title" {
+      set_once(edit title, line.rest("a title"), keyword)
+    } else {
+      given.parse(keyword, edit line, "`title`, {section_keywords}")
+    }
+
+    line.expect_end()
+  }
+
+  settings = given.in_full(lines.first()?.place() else end)
+  Outline { title, form: Form.without_sections(settings, Nat.zero()) }
+}
+
+const section_keywords = "`home`, `scale`, `cycle`, `tempo`, `phrase` or `player`"
+
+fn next_setting(edit lines: Deque<Line>) -> Line? {
+  keyword = (try lines.first()).peek()
+  if keyword.text is "phrase" | "player" | "written" | "range" | "play" { return none }
+  lines.pop_front()
+}
+
+// The settings that have been given in one place.
+type Given { home: Pitch? = none, scale: Scale? = none, cycle: Cycle? = none, tempo: Tempo? = none }
+
+fn Given.parse(edit self, keyword: Token, edit line: Line, expected: Str) {
+  match keyword.text {
+    "home" => set_once(edit @home, parse_pitch(edit line), keyword)
+    "scale" => set_once(edit @scale, parse_scale(edit line), keyword)
+    "cycle" => set_once(edit @cycle, parse_cycle(edit line), keyword)
+    "tempo" => set_once(edit @tempo, parse_tempo(edit line), keyword)
+    else => fail keyword.unexpected(expected)
+  }
+}
+
+fn Given.in_full(self, place: Place) -> Settings {
+  Settings {
+    home: @home else fail place.mistake("the score has to begin with a home note, as in `home D4`"),
+    scale: @scale
+      else fail place.mistake("the score has to begin with a scale, as in `scale 1 2 3 5 6`"),
+    cycle: @cycle
+      else fail place.mistake("the score has to begin with a cycle, as in `cycle 4+2+2`"),
+    tempo: @tempo,
+  }
+}
+
+pub fn set_once<T>(edit setting: T?, take value: T, keyword: Token) {
+  if setting is not none {
+    fail keyword.place.mistake("`{keyword.text}` is given twice")
+  }
+
+  setting = value
+}
+
+pub fn parse_pitch(edit line: Line) -> Pitch {
+  token = line.next()
+  Pitch.parse(token.text) else fail token.unexpected("a pitch such as `C4`, `F#3` or `Bb2`")
+}
+
+fn parse_scale(edit line: Line) -> Scale {
+  place = line.place()
+  var steps = List<Step>()
+  while not line.is_at_end() {
+    token = line.next()
+    steps.push(
+      Step.parse(token.text) else fail token.unexpected("a step such as `2`, `b3` or `#4`")
+    )
+  }
+
+  Scale.of_steps(steps) else fail place.mistake("expected steps in rising order, each at most once")
+}
+
+fn parse_cycle(edit line: Line) -> Cycle {
+  var groups = List<Positive>()
+  loop {
+    groups.push(shorthand.parse_positive(edit line))
+    if not line.eat("+") { return Cycle(groups) }
+  }
+}
+
+fn parse_tempo(edit line: Line) -> Tempo {
+  token = line.next()
+  if token.text.parse_digits(10) is some(number) and Tempo.of(number) is some(tempo) {
+    return tempo
+  }
+
+  fail token.unexpected("a whole number from 1 to 999")
+}
