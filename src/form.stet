@@ -20,6 +20,9 @@ pub spec fn Section.has_bar(self, index: Int) -> Bool {
   @bars_before.value() <= index < @bars_before.value() + @bars.value()
 }
 
+// In beats since the piece began.
+pub fn Section.end(self) -> Nat { @beats_before.add(@bars.mul(@settings.cycle.beats)) }
+
 pub type Form {
   pub readonly sections: List<Section>,
   pub readonly bars: Nat,
@@ -51,6 +54,8 @@ pub fn Form.without_sections(settings: Settings, bars: Nat) -> Form {
   form.add(none, settings, bars)
   form
 }
+
+pub fn Form.has_sections(self) -> Bool { @sections.first()?.name is not none }
 
 pub fn Form.sounding(self, note: Note) -> Pitch {
   spec home = @sections[note.section].settings.home

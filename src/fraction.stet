@@ -33,13 +33,16 @@ pub fn Fraction.of_whole(number: Size) -> Fraction {
   Fraction { numerator: whole(number), denominator: whole(1) }
 }
 
-pub fn Fraction.plus(take self, other: Fraction) -> Fraction {
-  spec before = old self
-  claim result.numerator.value() * before.denominator.value() * other.denominator.value()
+pub spec fn Fraction.is_sum_of(self, first: Fraction, second: Fraction) -> Bool {
+  @numerator.value() * first.denominator.value() * second.denominator.value()
     == (
-      before.numerator.value() * other.denominator.value()
-        + other.numerator.value() * before.denominator.value()
-    ) * result.denominator.value()
+      first.numerator.value() * second.denominator.value()
+        + second.numerator.value() * first.denominator.value()
+    ) * @denominator.value()
+}
+
+pub fn Fraction.plus(take self, other: Fraction) -> Fraction {
+  claim result.is_sum_of(old self, other)
 
   if @denominator == other.denominator {
     return Fraction { numerator: @numerator.add(other.numerator), denominator: @denominator }
@@ -54,6 +57,19 @@ fn Fraction.numerator_over(self, denominator: Positive) -> Nat {
   claim result.value() * @denominator.value() == @numerator.value() * denominator.value()
 
   @numerator.mul(divide_exactly(denominator, @denominator))
+}
+
+// Returns none unless the fraction is more than the limit.
+pub fn Fraction.excess_over(self, limit: Nat) -> Fraction? {
+  spec over = @numerator.value() - limit.value() * @denominator.value()
+  claim (result is none) == (over <= 0)
+  claim if result is some(excess) {
+    excess.numerator.value() == over and excess.denominator == @denominator
+  }
+
+  allowed = limit.mul(@denominator)
+  if @numerator.compare(allowed) <= 0 { return none }
+  Fraction { numerator: subtract(@numerator, allowed), denominator: @denominator }
 }
 
 pub fn Fraction.divided_by(self, other: Fraction) -> Fraction {

@@ -7,16 +7,21 @@ import ./source { Mistake, Place }
 const max_signs = 2_000_000
 const max_beats = 2_000_000
 
-// What the lines so far come to. The bars are those of the longest part.
-pub type Tally { cycle: Cycle, signs: Nat, players: Size, bars: Nat }
-  claim @signs.value() <= 2_000_000 and @beats_for(@players, @bars.value()) <= 2_000_000
+// What the lines so far come to. The beats are those of one part, with all its rests.
+pub type Tally { signs: Nat, players: Size, beats: Nat }
+  claim @signs.value() <= 2_000_000 and @players * @beats.value() <= 2_000_000
 
-spec fn Tally.beats_for(self, players: Int, bars: Int) -> Int {
-  players * bars * @cycle.beats.value()
+// The beats are those of the sections, or 0 if there are none.
+pub fn Tally.new(beats: Nat) -> Tally {
+  claim result.signs.value() == 0 and result.players == 0 and result.beats == beats
+
+  Tally { signs: Nat.zero(), players: 0, beats }
 }
 
-pub fn Tally.new(cycle: Cycle) -> Tally {
-  Tally { cycle, signs: Nat.zero(), players: 0, bars: Nat.zero() }
+pub fn allows_one_part_of(beats: Nat) -> Bool {
+  claim result == (beats.value() <= 2_000_000)
+
+  beats.compare(whole(max_beats)) <= 0
 }
 
 pub fn Tally.add_signs(edit self, count: Nat, place: Place) {
@@ -35,38 +40,29 @@ pub fn Tally.add_signs(edit self, count: Nat, place: Place) {
 
 pub fn Tally.add_player(edit self, place: Place) {
   spec count = old @players + 1
-  claim if @beats_for(count, @bars.value()) <= 2_000_000 {
-    succeeds and @players == count
-  } else {
-    fails
-  }
+  claim if count * @beats.value() <= 2_000_000 { succeeds and @players == count } else { fails }
 
   claim self == Tally { ..old self, players: @players }
 
-  @check_beats(@players + 1, @bars, place)
+  check_beats(@players + 1, @beats, place)
   @players += 1
 }
 
-// One of the parts now lasts this many beats.
-pub fn Tally.reach(edit self, length: Fraction, place: Place) {
-  spec needed = length.numerator.value().ceil_div((old @cycle).bar_ticks(length.denominator))
-  spec longest = max((old @bars).value(), needed)
-  claim if @beats_for(@players, longest) <= 2_000_000 {
-    succeeds and @bars.value() == longest
-  } else {
-    fails
-  }
+// In a score with no sections, one of the parts now lasts this many beats.
+pub fn Tally.reach(edit self, length: Fraction, cycle: Cycle, place: Place) {
+  spec bars = length.numerator.value().ceil_div(cycle.bar_ticks(length.denominator))
+  spec longest = max((old @beats).value(), bars * cycle.beats.value())
+  claim if @players * longest <= 2_000_000 { succeeds and @beats.value() == longest } else { fails }
+  claim self == Tally { ..old self, beats: @beats }
 
-  claim self == Tally { ..old self, bars: @bars }
-
-  bars = @cycle.bar_count(length.numerator, length.denominator)
-  if bars.compare(@bars) <= 0 { return }
-  @check_beats(@players, bars, place)
-  @bars = bars
+  beats = cycle.bar_count(length.numerator, length.denominator).mul(cycle.beats)
+  if beats.compare(@beats) <= 0 { return }
+  check_beats(@players, beats, place)
+  @beats = beats
 }
 
-fn Tally.check_beats(self, players: Size, bars: Nat, place: Place) {
-  if whole(players).mul(bars).mul(@cycle.beats).compare(whole(max_beats)) > 0 {
+fn check_beats(players: Size, beats: Nat, place: Place) {
+  if whole(players).mul(beats).compare(whole(max_beats)) > 0 {
     limit = "{max_beats.with_commas()} beats in all"
     fail place.mistake("this takes the parts over their limit of {limit}")
   }

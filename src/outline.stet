@@ -1,8 +1,10 @@
 // Reads the top of a score: its title, its settings and its sections.
 import big { Nat }
+import unicode
 import ./cycle { Cycle }
 import ./form { Form, Settings, Tempo }
 import ./fraction { Positive }
+import ./limits
 import ./pitch { Pitch }
 import ./scale { Scale, Step }
 import ./shorthand
@@ -14,8 +16,8 @@ pub data Outline { title: Text?, form: Form }
 // Leaves the lines from the first phrase or player on.
 pub fn parse(edit lines: Deque<Line>, end: Place) -> Outline {
   var title: Text? = none, given = Given {}
-  while next_setting(edit lines) is some(found) {
-    var line = found
+  loop {
+    var line = next_setting(edit lines) else break
     keyword = line.next()
     if keyword.text == "title" {
       set_once(edit title, line.rest("a title"), keyword)
@@ -27,14 +29,69 @@ pub fn parse(edit lines: Deque<Line>, end: Place) -> Outline {
   }
 
   settings = given.in_full(lines.first()?.place() else end)
-  Outline { title, form: Form.without_sections(settings, Nat.zero()) }
+  if not begins_section(lines) {
+    return Outline { title, form: Form.without_sections(settings, Nat.zero()) }
+  }
+
+  Outline { title, form: parse_sections(edit lines, settings) }
 }
 
-const section_keywords = "`home`, `scale`, `cycle`, `tempo`, `phrase` or `player`"
+fn begins_section(lines: Deque<Line>) -> Bool {
+  lines.first() is some(line) and line.peek().text == "section"
+}
+
+fn parse_sections(edit lines: Deque<Line>, take settings: Settings) -> Form {
+  var form = Form.new(), keys = Set<Text>()
+  while begins_section(lines) {
+    var line = lines.pop_front() else panic("there's a first line")
+    line.expect_token("section")
+    name = line.next()
+    if not name.is_letters_and_digits() { fail name.unexpected("a name of letters and digits") }
+    if not keys.add(unicode.name_key(name.text)) {
+      fail name.place.mistake("there's already a section named {name.text}")
+    }
+
+    bars = shorthand.parse_positive(edit line)
+    if not line.eat("bars") and not line.eat("bar") {
+      fail line.peek().unexpected("`bar` or `bars`")
+    }
+
+    line.expect_end()
+    parse_changes(edit lines, edit settings)
+
+    // Once the first player is sure to be refused, the other sections are only read. Each might
+    // otherwise copy a huge cycle.
+    if limits.allows_one_part_of(form.beats) { form.add(name.text, settings, bars) }
+  }
+
+  form
+}
+
+// Reads the settings that one section gives.
+fn parse_changes(edit lines: Deque<Line>, edit settings: Settings) {
+  var given = Given {}
+  loop {
+    var line = next_setting(edit lines) else break
+    keyword = line.next()
+    if keyword.text == "title" {
+      fail keyword.place.mistake("`title` has to come before the sections")
+    }
+
+    given.parse(keyword, edit line, section_keywords)
+    line.expect_end()
+  }
+
+  if given.home is some(home) { settings.home = home }
+  if given.scale is some(scale) { settings.scale = scale }
+  if given.cycle is some(cycle) { settings.cycle = cycle }
+  if given.tempo is some(tempo) { settings.tempo = tempo }
+}
+
+const section_keywords = "`home`, `scale`, `cycle`, `tempo`, `section`, `phrase` or `player`"
 
 fn next_setting(edit lines: Deque<Line>) -> Line? {
   keyword = (try lines.first()).peek()
-  if keyword.text is "phrase" | "player" | "written" | "range" | "play" { return none }
+  if keyword.text is "section" | "phrase" | "player" | "written" | "range" | "play" { return none }
   lines.pop_front()
 }
 

@@ -3,13 +3,13 @@ import big { Nat }
 import unicode
 import ./cycle { Cycle }
 import ./form { Form, Settings }
-import ./fraction { Fraction }
 import ./instrument { Instrument, Range, Transposition }
 import ./limits { Tally }
 import ./outline { Outline, parse_pitch, set_once }
 import ./passage { Passage }
 import ./phrase { Phrase, end_to_end, is_same_music }
 import ./pitch { piano_key }
+import ./progress { Progress }
 import ./shorthand { Context }
 import ./source { Line, Mistake, Place, Token }
 
@@ -21,10 +21,10 @@ pub fn parse(text: Str) -> Score {
   var lines = source.statements(text)
   end = lines.last()?.place() else Place { line: 1, column: 1 }
   Outline { title, form } = outline.parse(edit lines, end)
-  settings = form.sections[0].settings
-  players = parse_players(edit lines, settings)
+  players = parse_players(edit lines, form)
   if players.is_empty() { fail end.mistake("the score has no `player`") }
-  Score { title, form: Frozen.of(form_to_fit(players, settings)), players }
+  fitted = if form.has_sections() { form } else { form_to_fit(players, form.sections[0].settings) }
+  Score { title, form: Frozen.of(fitted), players }
 }
 
 // Counts a bar that's only begun.
@@ -60,14 +60,15 @@ type Draft {
   transposition: Transposition? = none,
   range: DeclaredRange? = none,
   passages: List<Passage> = [],
-  beats: Fraction = Fraction.of_whole(0),  // How long those last together.
+  progress: Progress = Progress.new(),
 }
 
 type DeclaredRange = sounding(Range) | written(Range)
 
-fn parse_players(edit lines: Deque<Line>, settings: Settings) -> List<Player> {
+fn parse_players(edit lines: Deque<Line>, form: Form) -> List<Player> {
+  settings = form.sections[0].settings
   var context = Context { scale: settings.scale, beats_per_bar: settings.cycle.beats }
-  var drafts = List<Draft>(), names = Map<Text, Text>(), tally = Tally.new(settings.cycle)
+  var drafts = List<Draft>(), names = Map<Text, Text>(), tally = Tally.new(form.beats)
   loop {
     var line = lines.pop_front() else break
     keyword = line.next()
@@ -80,8 +81,8 @@ fn parse_players(edit lines: Deque<Line>, settings: Settings) -> List<Player> {
         keyword,
       )
       "range" => set_once(edit current(edit drafts, keyword).range, parse_range(edit line), keyword)
-      "play" => current(edit drafts, keyword).add_passage(edit line, context, edit tally)
-      "title" | "home" | "scale" | "cycle" | "tempo" => {
+      "play" => current(edit drafts, keyword).add_passage(edit line, context, form, edit tally)
+      "title" | "home" | "scale" | "cycle" | "tempo" | "section" => {
         fail keyword.place.mistake("`{keyword.text}` has to come before the phrases and players")
       }
       else => fail keyword.unexpected("`phrase`, `player`, `written`, `range` or `play`")
@@ -129,21 +130,21 @@ fn define_phrase(edit line: Line, edit context: Context, edit tally: Tally) {
   }
 
   line.expect_token("=")
-  context.phrases[name.text] = parse_passage(edit line, context, edit tally)
-}
-
-fn parse_passage(edit line: Line, context: Context, edit tally: Tally) -> Passage {
   place = line.place()
   passage = shorthand.parse(edit line, context)
   tally.add_signs(passage.extent().signs, place)
-  passage
+  context.phrases[name.text] = passage
 }
 
-fn Draft.add_passage(edit self, edit line: Line, context: Context, edit tally: Tally) {
+fn Draft.add_passage(edit self, edit line: Line, context: Context, form: Form, edit tally: Tally) {
   place = line.place()
-  passage = parse_passage(edit line, context, edit tally)
-  @beats = @beats.plus(passage.extent().beats)
-  tally.reach(@beats, place)
+  passage = shorthand.parse(edit line, context)
+  @progress.play(passage.extent().beats, form, place)
+  tally.add_signs(passage.extent().signs, place)
+  if not form.has_sections() {
+    tally.reach(@progress.beats, form.sections[0].settings.cycle, place)
+  }
+
   @passages.push(passage)
 }
 

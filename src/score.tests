@@ -1,6 +1,7 @@
 import ./composer { Composition }
 import ./helpers { lengths, mistake_in, named, scale_of }
 import ./model { ratio, total }
+import ./fraction
 
 const opening = "home D4\nscale 1 2 3 5 6\ncycle 3+2+2\n"
 
@@ -48,6 +49,8 @@ test "each setting is given once, at the top" {
   expect mistake("home C4\nscale 1")
     == "2:1: the score has to begin with a cycle, as in `cycle 4+2+2`"
   expect mistake("{opening}home C4") == "4:1: `home` is given twice"
+  expect mistake("{opening}phrase a = 1\nsection A 1 bar")
+    == "5:1: `section` has to come before the phrases and players"
   expect mistake("{opening}player A\nhome C4")
     == "5:1: `home` has to come before the phrases and players"
 }
@@ -168,4 +171,31 @@ test "going over a limit ranks with a line that can't be read" {
   expect mistake(solo("play 9\n{over}")).starts_with("6:6: expected")
   expect mistake(solo("{over}\nplay 9")).starts_with("6:6: this takes")
   expect mistake(solo("play - |\nplayer Rangeless\n{over}")).starts_with("8:6: this takes")
+}
+
+// The lines begin on line 10.
+fn cue(lines: Str) -> Text {
+  sections = "section Intro 2 bars\nsection Lift 3 bars\nscale 1 2 b3 4\ncycle 3"
+  "{opening}{sections}\nplayer A\nrange C4 to C7\n{lines}"
+}
+
+test "a line may fill its section, but not run past its end" {
+  expect mistake(cue("play 1:13\nplay 2 |\nplay |")) == "no mistake"
+  (last, excess) = each(("0@3", "1/3 beat"), ("-", "1 beat"), ("1:1 bar", "7 beats"))
+  expect mistake(cue("play 1:2 bars\nplay {last}\nplay 9"))
+    == "11:6: this line runs {excess} past the end of section Intro"
+}
+
+test "the limit on beats counts all the sections, whatever is played" {
+  full = "{opening}section A 100000 bars\nsection B 50000 bars\ncycle 6\nplayer A\nrange C4 to C7"
+  expect mistake("{full}\nplayer B\nrange C4 to C7") == "no mistake"
+  expect mistake("{full}\nplayer B\nplayer C") == "10:8: {too_many_beats}"
+  expect mistake("{full}\nplayer B".replace("50000", "50001")) == "9:8: {too_many_beats}"
+}
+
+test "sections that are too long are refused at the first player, and not before" {
+  long = each("285715 bars\n", "{huge} bars\n", "1 bar\ncycle {huge}")
+  start = "{opening}section A {long}\nsection B 1 bar\n"
+  expect mistake("{start}phrase a = 1\nplayer A") == "8:8: {too_many_beats}"
+  expect mistake("{start}section b 1 bar\nplayer A") == "7:9: there's already a section named b"
 }

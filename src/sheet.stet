@@ -1,5 +1,7 @@
 // Prints a part as the text that goes on its player's stand.
 import ./bars { Bar, Beat, Piece }
+import ./cycle { Cycle }
+import ./form { Section }
 import ./fraction { Fraction }
 import ./outliers { Outlier }
 import ./parts { Part }
@@ -11,14 +13,35 @@ const legend = """
   """
 
 pub fn render(part: Part) -> Text {
-  rows = silences.rows_of(part.bars)
-  width = rows.map(row => bar_numbers(row).size).max() else 0
-  var text = heading(part)
-  for row in rows {
-    text.add("{bar_numbers(row).pad_start(width)} | {row_text(part, row)} |\n")
+  rows = part.form.sections.map(section => rows_in(part, section))
+  width = rows.filter_map(own => own.map(row => bar_numbers(row).size).max()).max() else 0
+  var shown = setting_lines(part, 0)
+  var text = heading(part, shown)
+  for at, section in part.form.sections {
+    text.add("\n")
+    if section.name is some(name) { text.add("== {name} ==\n") }
+
+    settings = setting_lines(part, at)
+    for line in settings {
+      if not shown.has(line) { text.add(line) }
+    }
+
+    shown = settings
+
+    for row in rows[at] {
+      content = row_text(part, row, section.settings.cycle)
+      text.add("{bar_numbers(row).pad_start(width)} | {content} |\n")
+    }
   }
 
   text
+}
+
+// A count of silent bars stops at the section's end. The rows have their bars in the whole part.
+fn rows_in(part: Part, section: Section) -> List<Row> {
+  first = fraction.to_size(section.bars_before)
+  silences.rows_of(part.bars[first..first + fraction.to_size(section.bars)])
+    .map(row => Row { ..row, start: first + row.start, end: first + row.end })
 }
 
 // The player and the title, which are all that tell one saved part from another.
@@ -26,9 +49,9 @@ pub fn first_line(part: Part) -> Text {
   if part.title is some(title) { "{part.name} - {title}" } else { part.name }
 }
 
-fn heading(part: Part) -> Text {
+fn heading(part: Part, settings: [Text]) -> Text {
   warning = if part.outliers.is_empty() { "" } else { "Notes marked ! are out of range.\n" }
-  "{first_line(part)}\n\n{setting_lines(part, 0).join("")}\n{legend}\n{warning}\n"
+  "{first_line(part)}\n\n{settings.join("")}\n{legend}\n{warning}"
 }
 
 // A section's settings as this player reads them.
@@ -51,18 +74,18 @@ fn bar_numbers(row: Row) -> Text {
   if row.end - row.start == 1 { "{row.end}" } else { "{row.start + 1}-{row.end}" }
 }
 
-fn row_text(part: Part, row: Row) -> Text {
+fn row_text(part: Part, row: Row, cycle: Cycle) -> Text {
   if row.is_silent {
     return "rest {(row.end - row.start).with_noun("bar", "bars")}"
   }
 
-  bar_text(part, part.bars[row.start])
+  bar_text(part, part.bars[row.start], cycle)
 }
 
 // A semicolon marks where each group of the cycle ends.
-fn bar_text(part: Part, bar: Bar) -> Text {
+fn bar_text(part: Part, bar: Bar, cycle: Cycle) -> Text {
   var groups = List<Text>(), start = 0
-  for group in part.form.sections[0].settings.cycle.groups {
+  for group in cycle.groups {
     size = fraction.to_size(group)
     groups.push(bar.beats[start..start + size].map(beat => beat_text(part, beat)).join(" "))
     start += size

@@ -76,3 +76,54 @@ test "a part with no bars may have a cycle of any length" {
   expect sheet_for("", "100000000000000000000+1")
     .contains("Bar:   100,000,000,000,000,000,001 beats (100000000000000000000+1)\n")
 }
+
+test "each section shows just the settings that now read differently for this player" {
+  text = """
+    home F#4
+    scale 1 2 3
+    cycle 2+2
+    section One 9 bars
+      tempo 80
+    section 2 2 bars
+      home F#4
+      cycle 4
+      tempo 80
+    section Three 1 bar
+      home F#5
+      tempo 81
+    section Four 1 bar
+      scale 1 b2 b3
+    player Reed
+      written C4 sounds Bb3
+      range C4 to C6
+      play 1
+    """
+  expect render(parts.arrange(score.parse(text))[0]) == """
+    Reed
+
+    Home:  Ab4 (sounds F#4)
+    Scale: Ab Bb C
+    Bar:   4 beats (2+2)
+    Tempo: 80 bpm
+
+    {legend}
+
+    == One ==
+        1 | Ab4 r ; r r |
+      2-9 | rest 8 bars |
+
+    == 2 ==
+    Bar:   4 beats
+    10-11 | rest 2 bars |
+
+    == Three ==
+    Home:  Ab5 (sounds F#5)
+    Tempo: 81 bpm
+       12 | rest 1 bar |
+
+    == Four ==
+    Home:  G#5 (sounds F#5)
+    Scale: G# A B
+       13 | rest 1 bar |\n
+    """
+}

@@ -17,6 +17,10 @@ pub fn Token.unexpected(self, expected: Str) -> Mistake {
   @place.mistake("expected {expected}, but found {found}")
 }
 
+pub fn Token.is_letters_and_digits(self) -> Bool {
+  not @text.is_empty() and @text.chars.all(char => is_word_char(char) and char != '#')
+}
+
 // Marks count, since Tamil writes its vowels with them.
 fn is_word_char(char: Char) -> Bool {
   char.is_digit()
