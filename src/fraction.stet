@@ -72,6 +72,10 @@ pub fn Fraction.excess_over(self, limit: Nat) -> Fraction? {
   Fraction { numerator: subtract(@numerator, allowed), denominator: @denominator }
 }
 
+pub fn Fraction.times(self, factor: Nat) -> Fraction {
+  Fraction { numerator: @numerator.mul(factor), denominator: @denominator }
+}
+
 pub fn Fraction.divided_by(self, other: Fraction) -> Fraction {
   require not other.numerator.is_zero()
 

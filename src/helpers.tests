@@ -21,8 +21,7 @@ pub fn scale_of(steps: Str) -> Scale {
 pub fn form_of(sections: [(Size, Size)]) -> Form {
   var form = Form.new()
   for (bars, beats) in sections {
-    settings = Settings { home: named("C4"), scale: scale_of("1"), cycle: Cycle([whole(beats)]) }
-    form.add(none, settings, whole(bars))
+    form.add(none, Settings { ..usual_settings(), cycle: Cycle([whole(beats)]) }, whole(bars))
   }
 
   form
@@ -34,16 +33,19 @@ pub fn lengths(melody: Phrase) -> Text {
   melody.events.map(event => "{Fraction { numerator: event.ticks, denominator }}").join(" ")
 }
 
-// Reads shorthand in a scale that has no seventh step, with four beats to the bar.
-pub fn passage_of(text: Str) -> Passage {
-  var line = Line.new(1, text)
-  shorthand.parse(edit line, shorthand.Context {
-    scale: scale_of("1 2 b3 4 5 6"),
-    beats_per_bar: whole(4),
-  })
+// The scale has no seventh step, and there are four beats to the bar.
+pub fn usual_settings() -> Settings {
+  Settings { home: named("C4"), scale: scale_of("1 2 b3 4 5 6"), cycle: Cycle([whole(4)]) }
 }
 
-pub fn melody_of(text: Str) -> Phrase { passage_of(text).written_out(Map()) }
+pub fn passage_of(text: Str) -> Passage {
+  var line = Line.new(1, text)
+  form = Form.without_sections(usual_settings(), whole(0))
+  phrases = Map<Text, Passage>()
+  shorthand.parse(edit line, shorthand.Context { phrases, section: form.sections.first() })
+}
+
+pub fn melody_of(text: Str) -> Phrase { passage_of(text).written_out(usual_settings(), Map()) }
 
 pub fn mistake_in(action: fn() fails Mistake) -> Text {
   action() catch mistake {

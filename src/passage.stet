@@ -2,72 +2,148 @@
 //
 // A few characters can stand for billions of notes. A passage takes memory for its text and not for
 // those notes, so a score's size can be known before any of them is made.
+//
+// It belongs to no scale or cycle until it's written out, so one phrase can serve in any section.
 import big { Nat }
+import ./cycle { Cycle }
+import ./form { Settings }
 import ./fraction { Fraction, whole }
-import ./phrase { Phrase, Sign }
+import ./phrase { Note, Phrase, Sign }
+import ./scale { Scale, Step }
+import ./source { Place }
 
-// These work on a stack of items, so `(1 2)*3` is two signs, a join and a repeat.
+pub data PlacedStep { step: Step, place: Place }
+
+// These work on a stack of items, so `(1 2)*3` is two steps, a join and a repeat.
 pub type Instruction =
-  | sign(Sign)   // Adds an item.
-  | named(Text)  // Adds a phrase as one item.
-  | join(Size)   // Makes one item of this many.
-  | shift(Int)   // This and the rest change the latest item.
+  | step(PlacedStep)  // Adds a note as an item.
+  | sign(Sign)        // Adds any other sign.
+  | named(Text)       // Adds a phrase as one item.
+  | join(Size)        // Makes one item of this many.
+  | shift(Int)        // This and the rest change the latest item.
   | repeat(Nat)
   | speed(Fraction)
   | fit(Fraction)
+  | fit_bars(Fraction)
 
-// What an item comes to: its steps, rests, holds and bar checks, and how long they last.
-pub data Extent { signs: Nat, beats: Fraction }
+// What an item comes to: its steps, rests, holds and bar checks, and how long they last. That's
+// these beats and, if some lengths were given in bars, these bars as well.
+pub data Extent { signs: Nat, beats: Fraction, bars: Fraction? = none }
 
-pub type Passage { instructions: List<Instruction>, items: List<Extent> }
+pub fn Extent.takes_time(self) -> Bool { @bars is not none or not @beats.numerator.is_zero() }
 
-pub fn Passage.new() -> Passage { Passage { instructions: [], items: [] } }
+pub fn Extent.beats_in(self, cycle: Cycle) -> Fraction {
+  if @bars is some(bars) { bars.times(cycle.beats).plus(@beats) } else { @beats }
+}
+
+pub type Passage {
+  instructions: List<Instruction> = [],
+  items: List<Extent> = [],
+
+  // Where each bare step is first played, in that order, even if that's in a phrase that it names.
+  pub readonly bare_steps: List<PlacedStep> = [],
+}
+
+pub fn Passage.new() -> Passage { Passage {} }
 
 // Of the latest item, which is the whole passage once that has been joined.
 pub fn Passage.extent(self) -> read Extent { @items[@items.size - 1] }
 
 pub fn Passage.add(edit self, take instruction: Instruction, phrases: Map<Text, Passage>) {
   extent = match instruction {
+    :step(placed) => {
+      @keep_if_first_bare(placed)
+      Extent { signs: whole(1), beats: Fraction.of_whole(1) }
+    }
     :sign(sign) => Extent {
       signs: whole(1),
       beats: Fraction.of_whole(if sign is :bar_check(_) { 0 } else { 1 }),
     }
-    :named(name) => phrases[name].extent()
+    :named(name) => {
+      for placed in phrases[name].bare_steps { @keep_if_first_bare(placed) }
+      phrases[name].extent()
+    }
     :join(count) => total(@items.split_off(@items.size - count))
     :shift(_) => pop_item(edit @items)
     :repeat(times) => {
-      Extent { signs, beats } = pop_item(edit @items)
+      Extent { signs, beats, bars } = pop_item(edit @items)
       Extent {
         signs: signs.mul(times),
-        beats: Fraction { ..beats, numerator: beats.numerator.mul(times) },
+        beats: beats.times(times),
+        bars: bars.map(count => count.times(times)),
       }
     }
     :speed(speed) => {
-      Extent { signs, beats } = pop_item(edit @items)
-      Extent { signs, beats: beats.divided_by(speed) }
+      Extent { signs, beats, bars } = pop_item(edit @items)
+      Extent {
+        signs,
+        beats: beats.divided_by(speed),
+        bars: bars.map(count => count.divided_by(speed)),
+      }
     }
-    :fit(beats) => Extent { ..pop_item(edit @items), beats }
+    :fit(beats) => Extent { signs: pop_item(edit @items).signs, beats }
+    :fit_bars(bars) => Extent { ..pop_item(edit @items), beats: Fraction.of_whole(0), bars }
   }
 
   @items.push(extent)
   @instructions.push(instruction)
 }
 
+fn Passage.keep_if_first_bare(edit self, placed: PlacedStep) {
+  if placed.step.accidental is none and not @bare_steps.any(kept => kept.step == placed.step) {
+    @bare_steps.push(placed)
+  }
+}
+
 fn total(items: [Extent]) -> Extent {
-  var signs = Nat.zero(), beats = Fraction.of_whole(0)
+  var signs = Nat.zero(), beats = Fraction.of_whole(0), bars: Fraction? = none
   for item in items {
     signs = signs.add(item.signs)
     beats = beats.plus(item.beats)
+    if item.bars is some(more) { bars = (bars.take() else Fraction.of_whole(0)).plus(more) }
   }
 
-  Extent { signs, beats }
+  Extent { signs, beats, bars }
 }
 
-// Makes every note, so it's only for a passage that's known to fit in memory.
-pub fn Passage.written_out(self, phrases: Map<Text, Phrase>) -> Phrase {
+// Adds the phrases that `written_out` will need. It keeps its own stack, so that phrases can name
+// others to any depth.
+pub fn Passage.write_out_phrases(
+  self,
+  named: Map<Text, Passage>,
+  settings: Settings,
+  edit phrases: Map<Text, Phrase>,
+) {
+  var pending = @names_missing_from(phrases)
+  loop {
+    name = pending.pop() else return
+    if phrases.has(name) { continue }
+
+    missing = named[name].names_missing_from(phrases)
+    if missing.is_empty() {
+      phrases[name] = named[name].written_out(settings, phrases)
+    } else {
+      pending.push(name)
+      pending.append(missing)
+    }
+  }
+}
+
+fn Passage.names_missing_from(self, phrases: Map<Text, Phrase>) -> List<Text> {
+  var names = List<Text>()
+  for instruction in @instructions {
+    if instruction is :named(name) and not phrases.has(name) { names.push(name) }
+  }
+
+  names
+}
+
+// Makes every note, so it's only for a passage that's known to fit in memory, and in the scale.
+pub fn Passage.written_out(self, settings: Settings, phrases: Map<Text, Phrase>) -> Phrase {
   var items = List<Phrase>()
   for instruction in @instructions {
     item = match instruction {
+      :step(placed) => Phrase.single(:note(placed.note_in(settings.scale)))
       :sign(sign) => Phrase.single(sign)
       :named(name) => phrases[name]
       :join(count) => phrase.joined(items.split_off(items.size - count))
@@ -78,13 +154,25 @@ pub fn Passage.written_out(self, phrases: Map<Text, Phrase>) -> Phrase {
       }
       :repeat(times) => repeated(pop_item(edit items), times)
       :speed(speed) => pop_item(edit items).at_speed(speed)
-      :fit(beats) => pop_item(edit items).fitted(beats) else panic("what's squeezed takes time")
+      :fit(beats) => fitted(pop_item(edit items), beats)
+      :fit_bars(bars) => fitted(pop_item(edit items), bars.times(settings.cycle.beats))
     }
 
     items.push(item)
   }
 
   pop_item(edit items)
+}
+
+fn PlacedStep.note_in(self, scale: Scale) -> Note {
+  claim scale.above_home(@step) == result.above_home and result.place == @place
+
+  above_home = scale.above_home(@step) else panic("the steps were checked as they were read")
+  Note { above_home, place: @place }
+}
+
+fn fitted(item: Phrase, beats: Fraction) -> Phrase {
+  item.fitted(beats) else panic("what's squeezed takes time")
 }
 
 // No limit counts the repeats of an empty group, so there may be more than a Size can hold.

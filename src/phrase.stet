@@ -182,3 +182,20 @@ pub fn Phrase.shift_octaves(edit self, octaves: Int) {
     if edit event.sign is :note(note) { note.above_home = note.above_home.plus_octaves(octaves) }
   }
 }
+
+// A note takes the section's home note. Other signs are left alone.
+spec fn is_moved(after: Sign, before: Sign, section: Size) -> Bool {
+  :note(note) = before else return after == before
+  after == :note(Note { ..note, section })
+}
+
+pub fn Phrase.move_to(edit self, section: Size) {
+  claim @ticks_per_beat == old @ticks_per_beat and @events.size == (old @events).size
+  claim every at, event in old @events {
+    @events[at].ticks == event.ticks and is_moved(@events[at].sign, event.sign, section)
+  }
+
+  for edit event in @events {
+    if edit event.sign is :note(note) { note.section = section }
+  }
+}

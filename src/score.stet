@@ -9,6 +9,7 @@ import ./outline { Outline, parse_pitch, set_once }
 import ./passage { Passage }
 import ./phrase { Phrase, end_to_end, is_same_music }
 import ./pitch { piano_key }
+import ./plays { Play }
 import ./progress { Progress }
 import ./shorthand { Context }
 import ./source { Line, Mistake, Place, Token }
@@ -59,21 +60,23 @@ type Draft {
   place: Place,
   transposition: Transposition? = none,
   range: DeclaredRange? = none,
-  passages: List<Passage> = [],
+  play_count: Size = 0,
   progress: Progress = Progress.new(),
 }
 
 type DeclaredRange = sounding(Range) | written(Range)
 
+// All the shorthand so far. The lines are in the score's order, so each player's are together.
+type Music { phrases: Map<Text, Passage> = Map(), plays: List<Play> = [] }
+
 fn parse_players(edit lines: Deque<Line>, form: Form) -> List<Player> {
-  settings = form.sections[0].settings
-  var context = Context { scale: settings.scale, beats_per_bar: settings.cycle.beats }
-  var drafts = List<Draft>(), names = Map<Text, Text>(), tally = Tally.new(form.beats)
+  var music = Music {}, drafts = List<Draft>(), names = Map<Text, Text>()
+  var tally = Tally.new(form.beats)
   loop {
     var line = lines.pop_front() else break
     keyword = line.next()
     match keyword.text {
-      "phrase" => define_phrase(edit line, edit context, edit tally)
+      "phrase" => music.define_phrase(edit line, form, edit tally)
       "player" => drafts.push(begin_player(edit line, edit names, edit tally))
       "written" => set_once(
         edit current(edit drafts, keyword).transposition,
@@ -81,7 +84,7 @@ fn parse_players(edit lines: Deque<Line>, form: Form) -> List<Player> {
         keyword,
       )
       "range" => set_once(edit current(edit drafts, keyword).range, parse_range(edit line), keyword)
-      "play" => current(edit drafts, keyword).add_passage(edit line, context, form, edit tally)
+      "play" => current(edit drafts, keyword).add_play(edit line, edit music, form, edit tally)
       "title" | "home" | "scale" | "cycle" | "tempo" | "section" => {
         fail keyword.place.mistake("`{keyword.text}` has to come before the phrases and players")
       }
@@ -92,19 +95,15 @@ fn parse_players(edit lines: Deque<Line>, form: Form) -> List<Player> {
   }
 
   // No note is made until the whole score is known to be within its limits.
-  write_out(drafts, context.phrases)
+  write_out(drafts, music, form)
 }
 
-fn write_out(take drafts: List<Draft>, named: Map<Text, Passage>) -> List<Player> {
-  var phrases = Map<Text, Phrase>()
-  for name, passage in named { phrases[name] = passage.written_out(phrases) }
-
-  var players = List<Player>()
-  for edit draft in drafts {
-    // Each passage is dropped as it's written out, which leaves its memory for the notes.
-    var lines = List<Phrase>()
-    for passage in replace(edit draft.passages, []) { lines.push(passage.written_out(phrases)) }
-    players.push(draft.finish(lines))
+fn write_out(drafts: [Draft], take music: Music, form: Form) -> List<Player> {
+  lines = plays.written_out(take music.plays, music.phrases, form)
+  var players = List<Player>(), start = 0
+  for draft in drafts {
+    players.push(draft.finish(lines[start..start + draft.play_count]))
+    start += draft.play_count
   }
 
   players
@@ -119,33 +118,40 @@ fn current(drafts: [Draft], keyword: Token) -> edit Draft fails Mistake {
   drafts[drafts.size - 1]
 }
 
-fn define_phrase(edit line: Line, edit context: Context, edit tally: Tally) {
+fn Music.define_phrase(edit self, edit line: Line, form: Form, edit tally: Tally) {
   name = line.next()
   if not shorthand.is_phrase_name(name.text) {
     fail name.unexpected("a name that starts with a letter, and isn't a step, `bar` or `bars`")
   }
 
-  if context.phrases.has(name.text) {
+  if @phrases.has(name.text) {
     fail name.place.mistake("there's already a phrase named `{name.text}`")
   }
 
   line.expect_token("=")
   place = line.place()
-  passage = shorthand.parse(edit line, context)
+
+  // With sections, a phrase's steps are only checked where it's played.
+  section = if form.has_sections() { none } else { form.sections.first() }
+  passage = shorthand.parse(edit line, Context { phrases: @phrases, section })
   tally.add_signs(passage.extent().signs, place)
-  context.phrases[name.text] = passage
+  @phrases[name.text] = passage
 }
 
-fn Draft.add_passage(edit self, edit line: Line, context: Context, form: Form, edit tally: Tally) {
+fn Draft.add_play(edit self, edit line: Line, edit music: Music, form: Form, edit tally: Tally) {
   place = line.place()
-  passage = shorthand.parse(edit line, context)
-  @progress.play(passage.extent().beats, form, place)
+  section = form.sections[@progress.section]
+  cycle = section.settings.cycle
+  passage = shorthand.parse(edit line, Context { phrases: music.phrases, section })
+  @progress.play(passage.extent().beats_in(cycle), form, place)
   tally.add_signs(passage.extent().signs, place)
-  if not form.has_sections() {
-    tally.reach(@progress.beats, form.sections[0].settings.cycle, place)
-  }
+  if not form.has_sections() { tally.reach(@progress.beats, cycle, place) }
+  @append(passage, edit music)
+}
 
-  @passages.push(passage)
+fn Draft.append(edit self, take passage: Passage, edit music: Music) {
+  music.plays.push(Play { section: @progress.section, passage })
+  @play_count += 1
 }
 
 // The names so far are kept by their keys, which ignore case.

@@ -199,3 +199,13 @@ test "sections that are too long are refused at the first player, and not before
   expect mistake("{start}phrase a = 1\nplayer A") == "8:8: {too_many_beats}"
   expect mistake("{start}section b 1 bar\nplayer A") == "7:9: there's already a section named b"
 }
+
+test "with sections, a phrase's steps are checked only where it's played" {
+  phrases = "phrase low = n7 7 4\nphrase run = 1 low 4"
+  advice = "to play it anyway, give it an accidental, as in `n7`"
+  expect mistake(cue(phrases)) == "no mistake"
+  expect mistake(cue("{phrases}\nplay run 4\nplay 9"))
+    == "10:17: the scale of section Intro has no step 7; {advice}"
+  expect mistake(cue("{phrases}\nplay 9\nplay run")).starts_with("12:6: expected")
+  expect mistake("{opening}{phrases}") == "4:17: the scale has no step 7; {advice}"
+}

@@ -2,14 +2,14 @@
 import big { Nat }
 import system
 import unicode
+import ./form { Section }
 import ./fraction { Fraction, Positive, whole }
-import ./passage { Extent, Instruction, Passage }
-import ./phrase { Note }
-import ./scale { Scale, Step }
+import ./passage { Extent, Instruction, Passage, PlacedStep }
+import ./scale { Step }
 import ./source { Line, Token }
 
-// What the words of a melody refer to.
-pub data Context { scale: Scale, beats_per_bar: Positive, phrases: Map<Text, Passage> = Map() }
+// What the words of a melody refer to. There's no section for a phrase that may be played in any.
+pub data Context { phrases: read Map<Text, Passage>, section: read Section? }
 
 // A bracket that hasn't been closed yet, and how many items came before it.
 type OpenGroup { bracket: Token, items_before: Size }
@@ -53,12 +53,12 @@ pub fn parse(edit line: Line, context: Context) -> Passage {
 }
 
 fn parse_item(token: Token, context: Context) -> Instruction {
-  // A step is one note, at the interval that the scale gives it.
+  // A step is refused just if it's known to be played in a scale that leaves it out.
   claim if Step.parse(token.text) is some(step) {
-    if context.scale.above_home(step) is some(above_home) {
-      succeeds and result == :sign(:note(Note { above_home, place: token.place }))
-    } else {
+    if context.section is some(section) and section.settings.scale.above_home(step) is none {
       fails
+    } else {
+      succeeds and result == :step(PlacedStep { step, place: token.place })
     }
   }
 
@@ -66,12 +66,9 @@ fn parse_item(token: Token, context: Context) -> Instruction {
   if token.text is "-" | "," { return :sign(:hold(token.place)) }
 
   if Step.parse(token.text) is some(step) {
-    above_home = context.scale.above_home(step) else {
-      advice = "to play it anyway, give it an accidental, as in `n{step.number}`"
-      fail token.place.mistake("the scale has no step {step.number}; {advice}")
-    }
-
-    return :sign(:note(Note { above_home, place: token.place }))
+    placed = PlacedStep { step, place: token.place }
+    check_step(placed, context)
+    return :step(placed)
   }
 
   if not is_phrase_name(token.text) {
@@ -82,7 +79,19 @@ fn parse_item(token: Token, context: Context) -> Instruction {
     fail token.place.mistake("no phrase named `{token.text}` is defined above this line")
   }
 
+  for placed in context.phrases[token.text].bare_steps { check_step(placed, context) }
+
   :named(token.text)
+}
+
+fn check_step(placed: PlacedStep, context: Context) {
+  section = context.section else return
+  if section.settings.scale.above_home(placed.step) is not none { return }
+
+  number = placed.step.number
+  owner = if section.name is some(name) { " of section {name}" } else { "" }
+  advice = "to play it anyway, give it an accidental, as in `n{number}`"
+  fail placed.place.mistake("the scale{owner} has no step {number}; {advice}")
 }
 
 pub fn is_phrase_name(word: Str) -> Bool {
@@ -94,16 +103,15 @@ fn close_group(edit passage: Passage, opening: Token, closing: Token, context: C
   expected = if opening.text == "(" { ")" } else { "]" }
   if closing.text != expected { fail closing.unexpected("`{expected}`") }
   if opening.text == "[" {
-    passage.add(fit(passage.extent(), Fraction.of_whole(1), opening), context.phrases)
+    check_takes_time(passage.extent(), opening)
+    passage.add(:fit(Fraction.of_whole(1)), context.phrases)
   }
 }
 
-fn fit(item: Extent, beats: Fraction, asked_by: Token) -> Instruction {
-  if item.beats.numerator.is_zero() {
+fn check_takes_time(item: Extent, asked_by: Token) {
+  if not item.takes_time() {
     fail asked_by.place.mistake("there's no note or rest here to squeeze")
   }
-
-  :fit(beats)
 }
 
 // Suffixes apply from left to right, each to all that's before it.
@@ -121,7 +129,9 @@ fn parse_suffixes(edit line: Line, edit passage: Passage, context: Context) {
     } else if eat_before_number(edit line, "@") {
       :speed(parse_fraction(edit line))
     } else if eat_before_number(edit line, ":") {
-      fit(passage.extent(), parse_beats(edit line, context), suffix)
+      fit = parse_fit(edit line)
+      check_takes_time(passage.extent(), suffix)
+      fit
     } else {
       return
     }
@@ -141,10 +151,9 @@ fn eat_before_number(edit line: Line, sign: Str) -> Bool {
 }
 
 // Reads `3`, `3/2` or `16 bars`.
-fn parse_beats(edit line: Line, context: Context) -> Fraction {
+fn parse_fit(edit line: Line) -> Instruction {
   amount = parse_fraction(edit line)
-  if not line.eat("bars") and not line.eat("bar") { return amount }
-  Fraction { ..amount, numerator: amount.numerator.mul(context.beats_per_bar) }
+  if line.eat("bars") or line.eat("bar") { :fit_bars(amount) } else { :fit(amount) }
 }
 
 fn parse_fraction(edit line: Line) -> Fraction {
