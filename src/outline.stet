@@ -11,7 +11,17 @@ import ./shorthand
 import ./source { Line, Place, Token }
 
 // If the score lists no sections, the form is one with no name and, as yet, no bars.
-pub data Outline { title: Text?, form: Form }
+pub type Outline {
+  pub readonly title: Text?,
+  pub readonly form: Form = Form.new(),
+  indexes: Map<Text, Size> = Map(),  // Of the sections, by keys that ignore the names' case.
+}
+
+pub fn Outline.find_section(self, name: Token) -> Size {
+  if not name.is_letters_and_digits() { fail name.unexpected("a section's name") }
+  @indexes.get(unicode.name_key(name.text))
+    else fail name.place.mistake("the score has no section named {name.text}")
+}
 
 // Leaves the lines from the first phrase or player on.
 pub fn parse(edit lines: Deque<Line>, end: Place) -> Outline {
@@ -33,23 +43,27 @@ pub fn parse(edit lines: Deque<Line>, end: Place) -> Outline {
     return Outline { title, form: Form.without_sections(settings, Nat.zero()) }
   }
 
-  Outline { title, form: parse_sections(edit lines, settings) }
+  var outline = Outline { title }
+  outline.parse_sections(edit lines, settings)
+  outline
 }
 
 fn begins_section(lines: Deque<Line>) -> Bool {
   lines.first() is some(line) and line.peek().text == "section"
 }
 
-fn parse_sections(edit lines: Deque<Line>, take settings: Settings) -> Form {
-  var form = Form.new(), keys = Set<Text>()
+fn Outline.parse_sections(edit self, edit lines: Deque<Line>, take settings: Settings) {
   while begins_section(lines) {
     var line = lines.pop_front() else panic("there's a first line")
     line.expect_token("section")
     name = line.next()
     if not name.is_letters_and_digits() { fail name.unexpected("a name of letters and digits") }
-    if not keys.add(unicode.name_key(name.text)) {
+    key = unicode.name_key(name.text)
+    if @indexes.has(key) {
       fail name.place.mistake("there's already a section named {name.text}")
     }
+
+    @indexes[key] = @form.sections.size
 
     bars = shorthand.parse_positive(edit line)
     if not line.eat("bars") and not line.eat("bar") {
@@ -61,10 +75,8 @@ fn parse_sections(edit lines: Deque<Line>, take settings: Settings) -> Form {
 
     // Once the first player is sure to be refused, the other sections are only read. Each might
     // otherwise copy a huge cycle.
-    if limits.allows_one_part_of(form.beats) { form.add(name.text, settings, bars) }
+    if limits.allows_one_part_of(@form.beats) { @form.add(name.text, settings, bars) }
   }
-
-  form
 }
 
 // Reads the settings that one section gives.
@@ -91,7 +103,10 @@ const section_keywords = "`home`, `scale`, `cycle`, `tempo`, `section`, `phrase`
 
 fn next_setting(edit lines: Deque<Line>) -> Line? {
   keyword = (try lines.first()).peek()
-  if keyword.text is "section" | "phrase" | "player" | "written" | "range" | "play" { return none }
+  if keyword.text is "section" | "phrase" | "player" | "written" | "range" | "play" | "at" {
+    return none
+  }
+
   lines.pop_front()
 }
 

@@ -46,6 +46,13 @@ pub type Passage {
 
 pub fn Passage.new() -> Passage { Passage {} }
 
+pub fn Passage.rest(beats: Fraction) -> Passage {
+  var passage = Passage.new()
+  passage.add(:sign(:rest), Map())
+  passage.add(:fit(beats), Map())
+  passage
+}
+
 // Of the latest item, which is the whole passage once that has been joined.
 pub fn Passage.extent(self) -> read Extent { @items[@items.size - 1] }
 

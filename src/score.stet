@@ -3,6 +3,7 @@ import big { Nat }
 import unicode
 import ./cycle { Cycle }
 import ./form { Form, Settings }
+import ./fraction { whole }
 import ./instrument { Instrument, Range, Transposition }
 import ./limits { Tally }
 import ./outline { Outline, parse_pitch, set_once }
@@ -21,11 +22,13 @@ pub data Score { title: Text?, form: Frozen<Form>, players: List<Player> }
 pub fn parse(text: Str) -> Score {
   var lines = source.statements(text)
   end = lines.last()?.place() else Place { line: 1, column: 1 }
-  Outline { title, form } = outline.parse(edit lines, end)
-  players = parse_players(edit lines, form)
+  top = outline.parse(edit lines, end)
+  players = parse_players(edit lines, top)
   if players.is_empty() { fail end.mistake("the score has no `player`") }
+
+  form = top.form
   fitted = if form.has_sections() { form } else { form_to_fit(players, form.sections[0].settings) }
-  Score { title, form: Frozen.of(fitted), players }
+  Score { title: top.title, form: Frozen.of(fitted), players }
 }
 
 // Counts a bar that's only begun.
@@ -69,7 +72,8 @@ type DeclaredRange = sounding(Range) | written(Range)
 // All the shorthand so far. The lines are in the score's order, so each player's are together.
 type Music { phrases: Map<Text, Passage> = Map(), plays: List<Play> = [] }
 
-fn parse_players(edit lines: Deque<Line>, form: Form) -> List<Player> {
+fn parse_players(edit lines: Deque<Line>, top: Outline) -> List<Player> {
+  form = top.form
   var music = Music {}, drafts = List<Draft>(), names = Map<Text, Text>()
   var tally = Tally.new(form.beats)
   loop {
@@ -85,10 +89,11 @@ fn parse_players(edit lines: Deque<Line>, form: Form) -> List<Player> {
       )
       "range" => set_once(edit current(edit drafts, keyword).range, parse_range(edit line), keyword)
       "play" => current(edit drafts, keyword).add_play(edit line, edit music, form, edit tally)
+      "at" => current(edit drafts, keyword).add_entry(edit line, edit music, top)
       "title" | "home" | "scale" | "cycle" | "tempo" | "section" => {
         fail keyword.place.mistake("`{keyword.text}` has to come before the phrases and players")
       }
-      else => fail keyword.unexpected("`phrase`, `player`, `written`, `range` or `play`")
+      else => fail keyword.unexpected("`phrase`, `player`, `written`, `range`, `play` or `at`")
     }
 
     line.expect_end()
@@ -147,6 +152,16 @@ fn Draft.add_play(edit self, edit line: Line, edit music: Music, form: Form, edi
   tally.add_signs(passage.extent().signs, place)
   if not form.has_sections() { tally.reach(@progress.beats, cycle, place) }
   @append(passage, edit music)
+}
+
+// Reads `Lift` or `Lift bar 3`.
+fn Draft.add_entry(edit self, edit line: Line, edit music: Music, top: Outline) {
+  name = line.next()
+  section = top.find_section(name)
+  bar = if line.eat("bar") { shorthand.parse_positive(edit line) } else { whole(1) }
+  line.expect_end()
+  rest = @progress.enter(top.form, section, bar, name.place)
+  if not rest.numerator.is_zero() { @append(Passage.rest(rest), edit music) }
 }
 
 fn Draft.append(edit self, take passage: Passage, edit music: Music) {

@@ -1,7 +1,6 @@
 import ./composer { Composition }
 import ./helpers { lengths, mistake_in, named, scale_of }
 import ./model { ratio, total }
-import ./fraction
 
 const opening = "home D4\nscale 1 2 3 5 6\ncycle 3+2+2\n"
 
@@ -13,11 +12,8 @@ test "settings come in any order, among comments and blank lines" {
   text = "\u{feff}// Reel 2\r\ncycle 3 + 4\r\n\r\ntitle மழை,  cue 4 // draft\r\nscale 1 b3 5\r\nhome F#3\r\n"
   score = parse(text + "player Flute\nrange C4 to C7")
   expect score.title == "மழை, cue 4"
-  expect score.form.sections[0].settings == Settings {
-    home: named("F#3"),
-    scale: scale_of("1 b3 5"),
-    cycle: Cycle([3, 4].map(fraction.whole)),
-  }
+  expect score.form.sections[0].settings
+    == Settings { home: named("F#3"), scale: scale_of("1 b3 5"), cycle: Cycle([3, 4].map(whole)) }
 }
 
 test "a player's lines are joined, and can use the phrases above them" {
@@ -208,4 +204,50 @@ test "with sections, a phrase's steps are checked only where it's played" {
     == "10:17: the scale of section Intro has no step 7; {advice}"
   expect mistake(cue("{phrases}\nplay 9\nplay run")).starts_with("12:6: expected")
   expect mistake("{opening}{phrases}") == "4:17: the scale has no step 7; {advice}"
+}
+
+test "an entry rests for just as long as it takes, if at all" {
+  (lines, expected) = each(
+    ("at Intro", ""),
+    ("at LIFT\nplay 1:1 bar", "14 3"),
+    ("play 1@3\nat Intro bar 2\nplay 1:1 bar\nat lift", "1/3 20/3 7"),
+    ("at Lift\nat Lift bar 3\nat Lift bar 3", "14 6"),
+  )
+  expect lengths(parse(cue(lines)).players[0].melody) == expected
+}
+
+test "mistakes in an entry" {
+  expect mistake(cue("at Coda")) == "10:4: the score has no section named Coda"
+  expect mistake(solo("at Lift")) == "6:4: the score has no section named Lift"
+  expect mistake(cue("at")) == "10:3: expected a section's name, but found the end of the line"
+  expect mistake(cue("at Lift 2")) == "10:9: expected the end of the line, but found `2`"
+  expect mistake(cue("at Lift bar 0")) == "10:13: expected a whole number above 0, but found `0`"
+  bar = each("4", huge)
+  expect mistake(cue("at Lift bar {bar}"))
+    == "10:4: section Lift has no bar {bar}; its last is bar 3"
+  expect mistake(cue("play 1:7 2@3\nat Intro bar 2"))
+    == "11:4: the player is already 1/3 beat past this point in section Intro"
+  expect mistake(cue("at Lift\nat Intro"))
+    == "11:4: the player is already 14 beats past this point in section Intro"
+  expect mistake("{opening}section A 1 bar\nat A") == "5:1: `at` needs a `player` above it"
+}
+
+test "a line stays in its section until an `at`, and each player starts in the first" {
+  expect mistake(cue("play 1:2 bars\nplay 1"))
+    == "11:6: this line runs 1 beat past the end of section Intro"
+  expect mistake(cue("at Lift\nplay 4\nplay 4:9"))
+    == "12:6: this line runs 1 beat past the end of section Lift"
+  expect mistake(cue("at Lift\nplay 4\nplayer B\nplay 4"))
+    .starts_with("13:6: the scale of section Intro has no step 4")
+}
+
+test "a mistake about a section ranks with a line that can't be read" {
+  wrong = each("at Coda", "at Lift bar 4", "play 0:15", "play 4")
+  expect mistake(cue("play 9\n{wrong}")).starts_with("10:6: expected")
+  expect mistake(cue("{wrong}\nplay 9")).starts_with("10:")
+  expect mistake(cue("play - |\nplayer Rangeless\n{wrong}")).starts_with("12:")
+}
+
+test "an entry's rest doesn't count toward the limit on signs" {
+  expect mistake(cue("phrase a = 0*2000000\nat Lift")) == "no mistake"
 }
