@@ -2,8 +2,16 @@
 import random
 import ./model { Action, Ratio, Stroke, Tone, major, ratio, tone_of, total }
 
-// The scale's steps are counted from the home note.
-pub data Setup { home: Tone, scale: List<Tone>, groups: List<Int> }
+// The scale's steps are counted from the home note. A score with no sections has one setup, which
+// has no name and no length.
+pub data Setup {
+  home: Tone,
+  scale: List<Tone>,
+  groups: List<Int>,
+  tempo: Int?,
+  name: Text? = none,
+  bars: Int = 0,
+}
 
 // The instrument sounds `shift` above what's written. Its range is as it sounds.
 pub data Musician { name: Text, shift: Tone, lowest: Tone, highest: Tone, strokes: List<Stroke> }
@@ -11,18 +19,22 @@ pub data Musician { name: Text, shift: Tone, lowest: Tone, highest: Tone, stroke
 pub data Composition {
   text: Text,
   line_count: Size,
-  setup: Setup,
-  phrases: List<List<Stroke>>,
+  setups: List<Setup>,
+  phrases: List<List<Stroke>>,  // As the first section reads them.
   musicians: List<Musician>,
+  refusal: Text?,  // The first mistake that ranks with a line that can't be read.
 }
 
 // Each method adds to the end of the score, and returns what that means.
 type Composer {
   rng: random.Rng,
-  setup: Setup,
-  is_careless: Bool,  // Puts bar checks anywhere, and may begin a part with a hold.
+  is_careless: Bool,  // Puts bar checks anywhere, may begin with a hold, and misjudges sections.
+  setups: List<Setup> = [],
+  section: Size = 0,
+  steps: List<Int> = [],  // The letters of the bare steps that are safe on this line.
   lines: List<Text> = [],
-  phrases: List<List<Stroke>> = [],  // The first is named theme0.
+  phrases: List<List<List<Stroke>>> = [],  // As each section reads them. The first is named theme0.
+  refusal: Text? = none,
 }
 
 const homes = ["C4", "C#4", "Eb4", "F#3", "G#3", "Ab3", "B3", "Cb4"]
@@ -36,20 +48,20 @@ const comments = ["", "", " // softly", "// play 1 2"]
 // All those that Unicode says begin a new line.
 const line_endings = ["\n", "\r\n", "\r", "\u{b}", "\u{c}", "\u{85}", "\u{2028}", "\u{2029}"]
 
-pub fn compose(seed: u64) -> Composition {
+pub fn compose(seed: u64, has_sections: Bool = false) -> Composition {
   var rng = random.new(seed)
-  setup = Setup {
-    home: tone_of(homes[rng.below(homes.size)]),
-    scale: invent_scale(edit rng),
-    groups: List.filled_by(1 + rng.below(3), _ => 1 + rng.below(7)),
-  }
-
   is_careless = rng.below(4) == 0
-  var composer = Composer { rng, setup, is_careless }
-  composer.settings()
+  var composer = Composer { rng, is_careless }
+  composer.outline(has_sections)
   musicians = List.filled_by(1 + composer.rng.below(3), at => composer.musician("Violin {at + 1}"))
-  text = typed_out(composer.lines, edit composer.rng)
-  Composition { text, line_count: composer.lines.size, setup, phrases: composer.phrases, musicians }
+  Composition {
+    text: typed_out(composer.lines, edit composer.rng),
+    line_count: composer.lines.size,
+    setups: composer.setups,
+    phrases: composer.phrases.map(readings => readings[0]),
+    musicians,
+    refusal: composer.refusal,
+  }
 }
 
 // Any line may have a comment. Half the scores were pasted together, and mix their line endings.
@@ -64,8 +76,7 @@ fn typed_out(lines: [Text], edit rng: random.Rng) -> Text {
   text
 }
 
-fn invent_scale(edit rng: random.Rng) -> List<Tone> {
-  always_kept = rng.below(7)
+fn invent_scale(always_kept: Int, edit rng: random.Rng) -> List<Tone> {
   var scale = List<Tone>()
   for letters in 0..7 {
     if letters != always_kept and rng.below(5) == 0 { continue }
@@ -82,15 +93,68 @@ fn Composer.pitch_among(edit self, names: [Str]) -> Tone { tone_of(names[@rng.be
 
 fn Composer.write(edit self, text: Str) { @lines[@lines.size - 1].add(text) }
 
-fn Composer.settings(edit self) {
-  @lines.push("home {@setup.home}")
-  @lines.push("cycle {@setup.groups.map(group => "{group}").join("+")}")
-  steps = @setup.scale.map(step => {
-    sharps = step.semitones - major[step.letters]
-    "{"#".repeat(sharps)}{"b".repeat(-sharps)}{step.letters + 1}"
-  })
+fn Composer.place(self) -> Text { "{@lines.size}:{@lines[@lines.size - 1].size + 1}" }
 
-  @lines.push("scale {steps.join(" ")}")
+fn Composer.has_sections(self) -> Bool { @setups[0].name is not none }
+
+fn Composer.beats_per_bar(self) -> Int { @setups[@section].groups.sum() }
+
+// All the scales have one step in common, so that a phrase can be played in each.
+fn Composer.outline(edit self, has_sections: Bool) {
+  common_step = @rng.below(7)
+  var setup = @settings(common_step, before: none)
+  if not has_sections {
+    @setups.push(setup)
+    return
+  }
+
+  for at in 0..=@rng.below(5) {
+    (name, bars) = ("Reel{at + 1}", 1 + @rng.below(12))
+    @lines.push("section {name} {bars.with_noun("bar", "bars")}")
+    setup = Setup { ..@settings(common_step, before: setup), name, bars }
+    @setups.push(setup)
+  }
+}
+
+// Each setting that has been given before may be left as it was.
+fn Composer.settings(edit self, common_step: Int, before: Setup?) -> Setup {
+  var setup = Setup {
+    home: @pitch_among(homes),
+    scale: invent_scale(common_step, edit @rng),
+    groups: List.filled_by(1 + @rng.below(3), _ => 1 + @rng.below(7)),
+    tempo: before?.tempo,
+  }
+
+  if before is some(kept) and @one_in(2) {
+    setup.home = kept.home
+  } else {
+    @lines.push("home {setup.home}")
+  }
+
+  if before is some(kept) and @one_in(2) {
+    setup.groups = kept.groups
+  } else {
+    @lines.push("cycle {setup.groups.map(group => "{group}").join("+")}")
+  }
+
+  if before is some(kept) and @one_in(2) {
+    setup.scale = kept.scale
+  } else {
+    @lines.push("scale {setup.scale.map(step_name).join(" ")}")
+  }
+
+  if @one_in(3) {
+    tempo = [1, 96, 999][@rng.below(3)]
+    @lines.push("tempo {tempo}")
+    setup.tempo = tempo
+  }
+
+  setup
+}
+
+fn step_name(step: Tone) -> Text {
+  sharps = step.semitones - major[step.letters]
+  "{"#".repeat(sharps)}{"b".repeat(-sharps)}{step.letters + 1}"
 }
 
 fn Composer.musician(edit self, name: Str) -> Musician {
@@ -111,13 +175,28 @@ fn Composer.musician(edit self, name: Str) -> Musician {
     highest = highest.plus(shift)
   }
 
-  Musician { name, shift, lowest, highest, strokes: @melody() }
+  strokes = if @has_sections() { @melody_in_sections() } else { @melody() }
+  Musician { name, shift, lowest, highest, strokes }
 }
 
+// Writes the same line once for each section, from the same random choices.
 fn Composer.define_phrase(edit self) {
-  @lines.push("phrase theme{@phrases.size} =")
-  strokes = @items(1)
-  @phrases.push(strokes)
+  @steps = @setups[0].scale.map(step => step.letters).filter(letters => {
+    @setups.all(setup => setup.scale.any(step => step.letters == letters))
+  })
+
+  (rng, section, line_count) = (@rng, @section, @lines.size)
+  var readings = List<List<Stroke>>()
+  for at in 0..@setups.size {
+    @rng = rng
+    @section = at
+    @lines.truncate(line_count)
+    @lines.push("phrase theme{@phrases.size} =")
+    readings.push(@items(1))
+  }
+
+  @section = section
+  @phrases.push(readings)
 }
 
 // There may be no `play` line. Any but the first may begin with a hold.
@@ -125,28 +204,122 @@ fn Composer.melody(edit self) -> List<Stroke> {
   var strokes = List<Stroke>()
   for line in 0..@rng.below(4) {
     if @one_in(4) { @define_phrase() }
-    @lines.push("  play ")
+    @begin_play()
     if line == 0 and not @is_careless {
       strokes += if @one_in(2) { @one_beat("0", :rest) } else { @bare_step() }
     }
 
     strokes += @items(2)
-    if @one_in(2) { strokes += @finish_bar(total(strokes)) }
+    if @one_in(2) { strokes += @finish_bar(total(strokes), may_go_on: true) }
   }
 
   strokes
 }
 
-// Rests or holds up to the next bar line, and checks it. Some checked bars may follow.
-fn Composer.finish_bar(edit self, elapsed: Ratio) -> List<Stroke> {
-  beats_per_bar = @setup.groups.sum()
+fn Composer.begin_play(edit self) {
+  @lines.push("  play ")
+  @steps = @setups[@section].scale.map(step => step.letters)
+}
+
+// The beats before a bar of a section, counted from 0.
+fn Composer.beats_before(self, section: Size, bar: Int) -> Ratio {
+  earlier = @setups[..section].sum(setup => setup.bars * setup.groups.sum())
+  ratio(earlier + bar * @setups[section].groups.sum())
+}
+
+fn Composer.refuse(edit self, place: Str, message: Str) {
+  if @refusal is none { @refusal = "{place}: {message}" }
+}
+
+fn in_beats(length: Ratio) -> Text {
+  if length.exceeds(ratio(1)) { "{length} beats" } else { "{length} beat" }
+}
+
+fn Composer.melody_in_sections(edit self) -> List<Stroke> {
+  @section = 0
+  var strokes = List<Stroke>()
+  for _ in 0..@rng.below(8) {
+    if @one_in(4) { @define_phrase() }
+    if @one_in(2) { strokes += @entry(total(strokes)) }
+    if @refusal is none { strokes += @line_in_section(total(strokes)) }
+    if @refusal is not none { break }
+  }
+
+  strokes
+}
+
+// Often it's for the next section, which the line before may have just reached.
+fn Composer.entry(edit self, elapsed: Ratio) -> List<Stroke> {
+  section = if @one_in(2) { min(@section + 1, @setups.size - 1) } else { @rng.below(@setups.size) }
+  bar = if @one_in(2) { 0 } else { @rng.below(@setups[section].bars) }
+  start = @beats_before(section, bar)
+  if elapsed.exceeds(start) and not (@is_careless and @one_in(4)) { return [] }
+
+  name = @setups[section].name else panic("a section has a name")
+  @lines.push("  at ")
+  place = @place()
+  @write(if @one_in(2) { name } else { name.upper_ascii() })
+  if bar > 0 or @one_in(4) { @write(" bar {bar + 1}") }
+  if elapsed.exceeds(start) {
+    late = in_beats(elapsed.minus(start))
+    @refuse(place, "the player is already {late} past this point in section {name}")
+    return []
+  }
+
+  @section = section
+  if elapsed == start { [] } else { [Stroke { action: :rest, beats: start.minus(elapsed) }] }
+}
+
+// A line that would be too long is usually squeezed into all or half of the room that's left.
+fn Composer.line_in_section(edit self, elapsed: Ratio) -> List<Stroke> {
+  (name, bars) = (@setups[@section].name else panic("a section has a name"), @setups[@section].bars)
+  (start, end) = (@beats_before(@section, 0), @beats_before(@section, bars))
+  may_overrun = @is_careless and @one_in(8)
+  if elapsed == end and not may_overrun { return [] }
+
+  @begin_play()
+  place = @place()
+  @write("(")
+  var strokes = if elapsed == ratio(0) and not @is_careless {
+    @bare_step()
+  } else {
+    if @one_in(2) { @one_beat("-", :hold) } else { [] }
+  }
+
+  strokes += @group("", 3, ")")
+  if elapsed.plus(total(strokes)).exceeds(end) and not may_overrun {
+    beats = end.minus(elapsed).over(ratio(1 + @rng.below(2)))
+    @write(":{beats}")
+    fit(edit strokes, beats)
+  }
+
+  for stroke in strokes {
+    :missing(step) = stroke.action else continue
+    advice = "to play it anyway, give it an accidental, as in `n{step}`"
+    @refuse(stroke.place, "the scale of section {name} has no step {step}; {advice}")
+  }
+
+  reached = elapsed.plus(total(strokes))
+  if reached.exceeds(end) {
+    @refuse(place, "this line runs {in_beats(reached.minus(end))} past the end of section {name}")
+  } else if reached != end and @one_in(2) {
+    may_go_on = end.minus(reached).exceeds(ratio(5 * @beats_per_bar()))
+    strokes += @finish_bar(reached.minus(start), may_go_on)
+  }
+
+  strokes.map(stroke => Stroke { ..stroke, section: @section })
+}
+
+// Rests or holds up to the next bar line, and checks it. Four checked bars may follow.
+fn Composer.finish_bar(edit self, elapsed: Ratio, may_go_on: Bool) -> List<Stroke> {
+  beats_per_bar = @beats_per_bar()
   gap = ratio((elapsed.floor() / beats_per_bar + 1) * beats_per_bar).minus(elapsed)
   @write(" ")
   var strokes = if @one_in(2) { @one_beat("0", :rest) } else { @one_beat("-", :hold) }
   @write(":{gap}")
   fit(edit strokes, gap)
   strokes += @bar_check()
-  if @one_in(2) { return strokes }
+  if not may_go_on or @one_in(2) { return strokes }
 
   // A check inside a group is carried through its change of speed, and its repeat.
   @write(" (")
@@ -164,14 +337,22 @@ fn Composer.bar_check(edit self) -> List<Stroke> {
 }
 
 fn Composer.one_beat(edit self, text: Str, action: Action) -> List<Stroke> {
-  place = "{@lines.size}:{@lines[@lines.size - 1].size + 1}"
+  place = @place()
   @write(text)
   [Stroke { action, beats: ratio(1), place }]
 }
 
 fn Composer.bare_step(edit self) -> List<Stroke> {
-  step = @setup.scale[@rng.below(@setup.scale.size)]
-  @one_beat("{step.letters + 1}", :press(step))
+  is_guess = @is_careless and @has_sections() and @one_in(16)
+  letters = if is_guess { @rng.below(7) } else { @steps[@rng.below(@steps.size)] }
+  action: Action = if @setups[@section].scale.first_where(step => step.letters == letters)
+      is some(step) {
+    :press(step)
+  } else {
+    :missing(letters + 1)
+  }
+
+  @one_beat("{letters + 1}", action)
 }
 
 fn Composer.items(edit self, depth: Int) -> List<Stroke> {
@@ -194,7 +375,7 @@ fn Composer.item(edit self, depth: Int) -> List<Stroke> {
     2 if not @phrases.is_empty() and depth > 0 => {
       chosen = @rng.below(@phrases.size)
       @write("theme{chosen}")
-      @phrases[chosen]
+      @phrases[chosen][@section]
     }
     2 | 3 => @bare_step()
     4 => {
@@ -239,7 +420,7 @@ fn Composer.add_suffix(edit self, edit item: List<Stroke>) {
     }
     4 => {
       @write(":{top}/{bottom} {if top == 1 { "bar" } else { "bars" }}")
-      fit(edit item, ratio(top * @setup.groups.sum(), bottom))
+      fit(edit item, ratio(top * @beats_per_bar(), bottom))
     }
     else => {
       @write(":{top}/{bottom}")

@@ -675,6 +675,11 @@ test "players who read their parts play what the arranger meant" (seed: u64) wit
   with_tool(() => sight_reading.expect_faithful(meant, run_command("", input: meant.text)))
 }
 
+test "players who read a cue in sections play what the arranger meant" (seed: u64) with scenarios {
+  meant = composer.compose(seed, has_sections: true)
+  with_tool(() => sight_reading.expect_faithful(meant, run_command("", input: meant.text)))
+}
+
 const example: [u8] = embed "../examples/rain.score"
 const typos = "0178 -,|()[]'_*@:/=+#bC\n"
 

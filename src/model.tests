@@ -39,6 +39,10 @@ pub fn Ratio.over(self, other: Ratio) -> Ratio {
   lowest_terms(@top.mul(other.bottom), @bottom.mul(other.top))
 }
 
+pub fn Ratio.exceeds(self, other: Ratio) -> Bool {
+  @top.mul(other.bottom).compare(other.top.mul(@bottom)) > 0
+}
+
 pub fn Ratio.is_whole(self) -> Bool { @bottom.to_u64() == 1 }
 
 pub fn Ratio.floor(self) -> Int {
@@ -89,11 +93,11 @@ pub Tone is Shown {
   fn text(self) -> Text { "{@without_octave()}{@letters.floor_div(7)}" }
 }
 
-// A press is counted from the home note.
-pub type Action = press(Tone) | rest | hold | bar_check
+// A press is counted from its section's home note. A bare step may be missing from the scale.
+pub type Action = press(Tone) | missing(Int) | rest | hold | bar_check
 
 // The place is its line and column in the score, as in "7:15". It's empty if that isn't known.
-pub data Stroke { action: Action, beats: Ratio, place: Text = "" }
+pub data Stroke { action: Action, beats: Ratio, place: Text = "", section: Size = 0 }
 
 pub fn total(strokes: [Stroke]) -> Ratio {
   var sum = ratio(0)
@@ -101,14 +105,20 @@ pub fn total(strokes: [Stroke]) -> Ratio {
   sum
 }
 
-pub data Played { above_home: Tone, start: Ratio, end: Ratio, place: Text }
+pub data Played { above_home: Tone, section: Size, start: Ratio, end: Ratio, place: Text }
 
 pub fn perform(strokes: [Stroke]) -> List<Played> {
   var played = List<Played>(), now = ratio(0), is_sounding = false
   for stroke in strokes {
     end = now.plus(stroke.beats)
     if stroke.action is :press(above_home) {
-      played.push(Played { above_home, start: now, end, place: stroke.place })
+      played.push(Played {
+        above_home,
+        section: stroke.section,
+        start: now,
+        end,
+        place: stroke.place,
+      })
     }
 
     if stroke.action is not :hold | :bar_check { is_sounding = stroke.action is :press(_) }

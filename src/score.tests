@@ -110,7 +110,7 @@ test "any score may be filled to 2,000,000 signs, and no further" (seed: u64) {
 
 test "any score may be filled to the last bar within 2,000,000 beats, and no further" (seed: u64) {
   meant = composer.compose(seed)
-  beats_per_bar = meant.setup.groups.sum()
+  beats_per_bar = meant.setups[0].groups.sum()
   bars = 2_000_000 / (meant.musicians.size * beats_per_bar)
   gap = ratio(bars * beats_per_bar).minus(total(meant.musicians[meant.musicians.size - 1].strokes))
   for last in ["play 0@1000000007", "player Oboe"] {
