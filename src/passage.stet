@@ -27,8 +27,9 @@ pub type Instruction =
   | fit_bars(Fraction)
 
 // What an item comes to: its steps, rests, holds and bar checks, and how long they last. That's
-// these beats and, if some lengths were given in bars, these bars as well.
-pub data Extent { signs: Nat, beats: Fraction, bars: Fraction? = none }
+// these beats and, if some lengths were given in bars, these bars as well. Few items have any, so
+// they're boxed to keep a long line small.
+pub data Extent { signs: Nat, beats: Fraction, bars: Box<Fraction>? = none }
 
 pub fn Extent.takes_time(self) -> Bool { @bars is not none or not @beats.numerator.is_zero() }
 
@@ -40,8 +41,8 @@ pub type Passage {
   instructions: List<Instruction> = [],
   items: List<Extent> = [],
 
-  // Where each bare step is first played, in that order, even if that's in a phrase that it names.
-  pub readonly bare_steps: List<PlacedStep> = [],
+  // The bare steps that have yet to be checked against a scale, where each is first played.
+  pub readonly unchecked_steps: List<PlacedStep> = [],
 }
 
 pub fn Passage.new() -> Passage { Passage {} }
@@ -57,19 +58,15 @@ pub fn Passage.rest(beats: Fraction) -> Passage {
 pub fn Passage.extent(self) -> read Extent { @items[@items.size - 1] }
 
 pub fn Passage.add(edit self, take instruction: Instruction, phrases: Map<Text, Passage>) {
+  if instruction is :join(1) { return }  // It would only copy the item.
+
   extent = match instruction {
-    :step(placed) => {
-      @keep_if_first_bare(placed)
-      Extent { signs: whole(1), beats: Fraction.of_whole(1) }
-    }
+    :step(_) => Extent { signs: whole(1), beats: Fraction.of_whole(1) }
     :sign(sign) => Extent {
       signs: whole(1),
       beats: Fraction.of_whole(if sign is :bar_check(_) { 0 } else { 1 }),
     }
-    :named(name) => {
-      for placed in phrases[name].bare_steps { @keep_if_first_bare(placed) }
-      phrases[name].extent()
-    }
+    :named(name) => phrases[name].extent()
     :join(count) => total(@items.split_off(@items.size - count))
     :shift(_) => pop_item(edit @items)
     :repeat(times) => {
@@ -77,7 +74,7 @@ pub fn Passage.add(edit self, take instruction: Instruction, phrases: Map<Text, 
       Extent {
         signs: signs.mul(times),
         beats: beats.times(times),
-        bars: bars.map(count => count.times(times)),
+        bars: bars.map(count => Box.of(count.times(times))),
       }
     }
     :speed(speed) => {
@@ -85,20 +82,35 @@ pub fn Passage.add(edit self, take instruction: Instruction, phrases: Map<Text, 
       Extent {
         signs,
         beats: beats.divided_by(speed),
-        bars: bars.map(count => count.divided_by(speed)),
+        bars: bars.map(count => Box.of(count.divided_by(speed))),
       }
     }
     :fit(beats) => Extent { signs: pop_item(edit @items).signs, beats }
-    :fit_bars(bars) => Extent { ..pop_item(edit @items), beats: Fraction.of_whole(0), bars }
+    :fit_bars(bars) => Extent {
+      ..pop_item(edit @items),
+      beats: Fraction.of_whole(0),
+      bars: Box.of(bars),
+    }
   }
 
   @items.push(extent)
   @instructions.push(instruction)
 }
 
-fn Passage.keep_if_first_bare(edit self, placed: PlacedStep) {
-  if placed.step.accidental is none and not @bare_steps.any(kept => kept.step == placed.step) {
-    @bare_steps.push(placed)
+// For a phrase that was read with no scale. There are at most seven, so each use is quick to check.
+pub fn Passage.list_unchecked_steps(edit self, phrases: Map<Text, Passage>) {
+  for instruction in @instructions {
+    if instruction is :step(placed) { keep_if_first_bare(edit @unchecked_steps, placed) }
+    :named(name) = instruction else continue
+    for placed in phrases[name].unchecked_steps {
+      keep_if_first_bare(edit @unchecked_steps, placed)
+    }
+  }
+}
+
+fn keep_if_first_bare(edit steps: List<PlacedStep>, placed: PlacedStep) {
+  if placed.step.accidental is none and not steps.any(kept => kept.step == placed.step) {
+    steps.push(placed)
   }
 }
 
@@ -110,7 +122,7 @@ fn total(items: [Extent]) -> Extent {
     if item.bars is some(more) { bars = (bars.take() else Fraction.of_whole(0)).plus(more) }
   }
 
-  Extent { signs, beats, bars }
+  Extent { signs, beats, bars: bars.map(count => Box.of(count)) }
 }
 
 // Adds the phrases that `written_out` will need. It keeps its own stack, so that phrases can name

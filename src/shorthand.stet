@@ -49,6 +49,7 @@ pub fn parse(edit line: Line, context: Context) -> Passage {
   }
 
   passage.add(:join(items), context.phrases)
+  if context.section is none { passage.list_unchecked_steps(context.phrases) }
   passage
 }
 
@@ -79,7 +80,7 @@ fn parse_item(token: Token, context: Context) -> Instruction {
     fail token.place.mistake("no phrase named `{token.text}` is defined above this line")
   }
 
-  for placed in context.phrases[token.text].bare_steps { check_step(placed, context) }
+  for placed in context.phrases[token.text].unchecked_steps { check_step(placed, context) }
 
   :named(token.text)
 }
