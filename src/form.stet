@@ -37,6 +37,13 @@ pub type Form {
   claim @bars.value() == @sections.sum(section => section.bars.value())
   claim @beats.value() == @sections.sum(section => section.beats())
 
+  // So they're in order, and can be searched by halves.
+  claim every at, section in @sections {
+    section.beats_before.value() <= @beats.value() and every earlier in @sections[..at] {
+      earlier.beats_before.value() <= section.beats_before.value()
+    }
+  }
+
 pub fn Form.new() -> Form { Form { sections: [], bars: Nat.zero(), beats: Nat.zero() } }
 
 pub fn Form.add(edit self, name: Text?, settings: Settings, bars: Nat) {
@@ -65,24 +72,40 @@ pub fn Form.sounding(self, note: Note) -> Pitch {
   @sections[note.section].settings.home.raised_by(note.above_home)
 }
 
-// There's a length for each bar, which is the beats of its own section's cycle.
-pub spec fn Form.has_bar_lengths(self, lengths: [Size]) -> Bool {
-  lengths.size == @bars.value() and every section in @sections {
-    every at, length in lengths {
-      if section.has_bar(at) { length == section.settings.cycle.beats.value() }
-    }
+// Each of these sections' bars has the beats of that section's cycle.
+spec fn follow_cycles(lengths: [Size], sections: [Section]) -> Bool {
+  every section in sections {
+    section.bars_before.value() + section.bars.value() <= lengths.size
+      and every at, length in lengths {
+        if section.has_bar(at) { length == section.settings.cycle.beats.value() }
+      }
+  }
+}
+
+// A player who counts out the bars before a section reaches it just as it begins.
+spec fn reach_on_time(lengths: [Size], sections: [Section]) -> Bool {
+  every section in sections {
+    section.bars_before.value() <= lengths.size
+      and lengths[..section.bars_before.value()].sum() == section.beats_before.value()
   }
 }
 
 pub fn Form.bar_lengths(self) -> List<Size> {
-  claim @has_bar_lengths(result) and result.sum() == @beats.value()
-  claim every length in result { length > 0 }
+  claim result.size == @bars.value() and result.sum() == @beats.value()
+  claim reach_on_time(result, @sections)
+  claim follow_cycles(result, @sections) and every length in result { length > 0 }
 
   var lengths = List<Size>()
-  for section in @sections {
-    for _ in 0..fraction.to_size(section.bars) {
-      lengths.push(fraction.to_size(section.settings.cycle.beats))
-    }
+  for at, section in @sections {
+    invariant lengths.size == @sections[..at].sum(earlier => earlier.bars.value())
+    invariant lengths.sum() == @sections[..at].sum(earlier => earlier.beats())
+    invariant reach_on_time(lengths, @sections[..at])
+    invariant follow_cycles(lengths, @sections[..at]) and every length in lengths { length > 0 }
+
+    // A section with no bars may have a cycle that no Size can hold.
+    if section.bars.is_zero() { continue }
+    beats = fraction.to_size(section.settings.cycle.beats)
+    lengths.append(List.filled(fraction.to_size(section.bars), beats))
   }
 
   lengths
@@ -118,10 +141,12 @@ pub fn Form.position(self, ticks: Nat, ticks_per_beat: Positive) -> Position {
   claim @puts(ticks.value(), ticks_per_beat, result)
   claim result.is_on_bar_line() == @is_bar_line(ticks.value(), ticks_per_beat)
 
-  begun = @sections.partition_point(
-    section => section.beats_before.mul(ticks_per_beat).compare(ticks) <= 0
-  )
+  beats = fraction.divide(ticks, ticks_per_beat).quotient
+  begun = @sections.partition_point(section => section.beats_before.compare(beats) <= 0)
   section = @sections[begun - 1]
+  prove every later in @sections[begun..] { later.beats_before.value() > beats.value() }
+  prove every later in @sections[begun..] { later.ticks_before(ticks_per_beat) > ticks.value() }
+  prove @section_at(ticks.value(), ticks_per_beat) == begun - 1
   within = fraction.subtract(ticks, section.beats_before.mul(ticks_per_beat))
   var position = section.settings.cycle.position(within, ticks_per_beat)
   position.bars = position.bars.add(section.bars_before)
