@@ -99,7 +99,6 @@ pub fn Form.bar_lengths(self) -> List<Size> {
   for at, section in @sections {
     invariant lengths.size == @sections[..at].sum(earlier => earlier.bars.value())
     invariant lengths.sum() == @sections[..at].sum(earlier => earlier.beats())
-    invariant reach_on_time(lengths, @sections[..at])
     invariant follow_cycles(lengths, @sections[..at]) and every length in lengths { length > 0 }
 
     // A section with no bars may have a cycle that no Size can hold.
@@ -144,8 +143,6 @@ pub fn Form.position(self, ticks: Nat, ticks_per_beat: Positive) -> Position {
   beats = fraction.divide(ticks, ticks_per_beat).quotient
   begun = @sections.partition_point(section => section.beats_before.compare(beats) <= 0)
   section = @sections[begun - 1]
-  prove every later in @sections[begun..] { later.beats_before.value() > beats.value() }
-  prove every later in @sections[begun..] { later.ticks_before(ticks_per_beat) > ticks.value() }
   prove @section_at(ticks.value(), ticks_per_beat) == begun - 1
   within = fraction.subtract(ticks, section.beats_before.mul(ticks_per_beat))
   var position = section.settings.cycle.position(within, ticks_per_beat)

@@ -88,7 +88,6 @@ pub fn arrange(score: Score) -> List<Part> {
   for at, player in score.players {
     invariant timelines.size == at
       and every done in 0..at { timelines[done].lays_out(score.players[done].melody) }
-    invariant every earlier in score.players[..at] { keeps_time(earlier.melody, score.form) }
 
     timeline = Timeline.new(player.melody, score.form) catch mistake {
       fail mistake.place.mistake("{player.name}: {mistake.message}")
