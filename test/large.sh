@@ -6,9 +6,13 @@ repeat() {
   awk -v text="$1" -v count="$2" 'BEGIN { while (count-- > 0) printf "%s", text }'
 }
 
+# Any lines that go before the flute's, each with its line ending.
+sections=''
+
 # Saves the flute's part for this melody in the file out.
 play() {
-  printf 'home D4\nscale 1 2 3 5 6\ncycle 4\nplayer Flute\nrange C4 to C7\nplay %s\n' "$1" > score
+  printf 'home D4\nscale 1 2 3 5 6\ncycle 4\n%splayer Flute\nrange C4 to C7\nplay %s\n' \
+    "$sections" "$1" > score
   "$PROGRAM" score > out
 }
 
@@ -63,3 +67,32 @@ play |"
 # It's the last of these players who takes the score over.
 expect_over_limit 100006 "0:20
 $(awk 'BEGIN { for (n = 1; n <= 100000; n++) print "player", n }')"
+
+# Exactly at both limits, in sections.
+sections='section A 250000 bars
+section B 200000 bars
+home E4
+cycle 5
+'
+play '(1 2 3 5)*250000
+at B
+play (1 2 3 5 6)*200000'
+expect_line '450000 | E4 F#4 G#4 B4 C#5 |'
+
+# A phrase that's named through 50,000 others isn't made again for each of 50,000 sections.
+sections="$(awk 'BEGIN {
+  for (n = 1; n <= 50000; n++) print "section", n, "1 bar\ncycle", 2 + n % 2
+  print "phrase p0 = 1:1 bar |"
+  for (n = 1; n <= 50000; n++) print "phrase p" n, "= p" n - 1
+}')
+"
+play "$(awk 'BEGIN { for (n = 1; n <= 50000; n++) print "\nat", n, "\nplay p50000" }')"
+expect_line '49999 | D4~ D4~ D4 |'
+expect_line '50000 | D4~ D4 |'
+
+# Nor is a huge cycle copied for each of the sections that keep it.
+sections="section A 1 bar
+cycle $huge$(repeat +1 100000)
+$(awk 'BEGIN { for (n = 1; n <= 100000; n++) print "section", n, "1 bar" }')
+"
+expect_over_limit 100006 1
