@@ -74,6 +74,87 @@ and this is the flute's part:
 
 The first five go at the top, and `//` begins a comment.
 
+## Sections
+
+A cue that changes its key, raga, tala or tempo can list its sections, after the top settings and
+before any phrase or player. This is examples/chase.score:
+
+    title First Rain, cue 6
+    home D4
+    scale 1 2 3 #4 5 6 7
+    cycle 2+2
+    tempo 96
+
+    section Intro 4 bars
+    section Chase 8 bars
+      cycle 3+2+2
+      tempo 132
+    section Lift 3 bars
+      home E4
+      scale 1 2 b3 5 b6
+
+    phrase call = 3 - [5 6] 5
+
+    player Flute
+      range C4 to C7
+      play call | call'
+      at Lift bar 2
+      play call 2 1 - |
+
+and this is its part:
+
+    Flute - First Rain, cue 6
+
+    Home:  D4
+    Scale: D E F# G# A B C#
+    Bar:   4 beats (2+2)
+    Tempo: 96 bpm
+
+    A note or a rest (r) lasts one beat, and ~ ties a note to the next.
+    Those in [ ] share one beat, in the fractions shown.
+
+    == Intro ==
+       1 | F#4~ F#4 ; [A4:1/2 B4:1/2] A4 |
+       2 | F#5~ F#5 ; [A5:1/2 B5:1/2] A5 |
+     3-4 | rest 2 bars |
+
+    == Chase ==
+    Bar:   7 beats (3+2+2)
+    Tempo: 132 bpm
+    5-12 | rest 8 bars |
+
+    == Lift ==
+    Home:  E4
+    Scale: E F# G B C
+      13 | rest 1 bar |
+      14 | G4~ G4 [B4:1/2 C5:1/2] ; B4 F#4 ; E4~ E4 |
+      15 | rest 1 bar |
+
+| Line | Meaning |
+|-|-|
+| `section Lift 3 bars` | Begins a section. Its name is one word of letters and digits, and its case doesn't matter. |
+| `home`, `scale`, `cycle`, `tempo` | Under a section, each may be given once, and lasts until it's changed again. |
+| `at Lift`, `at Lift bar 2` | Among a player's lines, rests until that section, or that bar of it, begins. |
+
+Every part lasts for all the sections, and its bar numbers run straight through. Under a section's
+name are just the settings that now read differently for that player. A count of silent bars stops
+at each section's end, and a transposed part's key is chosen for each section.
+
+A `play` line belongs to the section of its player's latest `at`, or else to the first. It's read,
+with every phrase that it names, in that section's home, scale and cycle, so `call` above serves in
+two ragas. To hold a note into the next section, fill this one, and begin the next with a hold:
+
+    play 1:4 bars
+    at Chase
+    play - - 5
+
+That's one tied note, which keeps the pitch and spelling that it began with. If the `at` had to
+rest, the hold is more rest.
+
+A miscount is a mistake. An `at` can't name a section or a bar that isn't there, or a point that the
+player has passed, and a `play` line can't run past its section's end, even with rests. A bare step
+has to be in the scale of each section where it's played.
+
 ## The shorthand
 
 Put a space between items. A step, a rest or a hold lasts one beat until its speed is changed.
@@ -114,7 +195,8 @@ error. With `range C4 to C#6`, the flute above gets:
 | 3 | The parts were made, but some notes are out of range. |
 
 The first line that can't be read or that goes over a limit is reported first, then a missing range,
-and then a mistake in timing.
+and then a mistake in timing. A miscount of sections, or a step that its scale leaves out, ranks
+as if its `at` or `play` line couldn't be read.
 
 ## Limits
 
@@ -124,14 +206,17 @@ A score has two limits, and exactly 2,000,000 is allowed in each.
   2,000,000 steps, rests, holds and bar checks in all. So a phrase counts where it's defined, and
   again wherever it's used.
 - Its parts come to at most 2,000,000 beats in all: the players, times the bars of the longest part,
-  times the beats of the cycle. Only the final length counts, so `(0:9999999):4` is four beats.
+  times the beats of the cycle. Only the final length counts, so `(0:9999999):4` is four beats. With
+  sections, it's the players times the beats of all the sections, whatever is played.
 
 Going over is a mistake in the score, even with `--player`. It's reported on the first line that
 takes the score over, which may be a `player` line, and before any note is made.
 
-Two million notes take up to three seconds and about 1 GB. Numbers may have any length, and every note's
-length is kept exactly, so a great many notes at a speed that has thousands of digits can still use
-up the memory. Then the command exits with 102, or the system stops it.
+Two million notes take up to three seconds and about 1 GB, or seven seconds and 2.5 GB if each has a
+section of its own. A phrase is made again for each different scale or length of bar that it's played
+in, so phrases that nest 5,000 deep take ten seconds in 5,000 scales. Numbers may have any length, and
+every note's length is kept exactly, so a great many notes at a speed that has thousands of digits
+can still use up the memory. Then the command exits with 102, or the system stops it.
 
 ## What's proved, and what's tested
 
@@ -141,7 +226,8 @@ of memory.
 **Steps and phrases**
 
 - A step with an accidental is that far from the major scale's. A bare step is as the scale gives
-  it, and is refused just if the scale leaves it out.
+  it, and is refused just if the scale leaves it out. With sections, finding the steps of the phrases
+  that a line plays is only tested.
 - Joining phrases, or a player's lines, keeps every note, rest, hold and bar check, in order and at
   its exact length. A repeat is that many exact copies. An octave shift moves each note by whole
   octaves, and changes nothing else.
@@ -153,24 +239,33 @@ of memory.
 - Given what each line holds and how long each part lasts, a line is refused for its size just if it
   takes the score over a limit. Measuring the lines is only tested, as is how soon they're refused.
 
+**Sections**
+
+- Each section begins, in bars and in beats, just where those before it end.
+- Given how long a player's lines last, a `play` line is refused for its length just if it runs past
+  its section's end. An `at` for a known section is refused just if that has no such bar, or the
+  player has passed it. Otherwise its rest ends exactly where that bar begins. Measuring the lines
+  is only tested, as is putting that rest into the melody.
+
 **Parts,** from the players' melodies up to the point where they're turned into text
 
 - A melody is refused just if a bar check is off a bar line, or a hold has nothing before it. The
   place that's given is that of the first such mistake in that melody.
-- Every bar has the cycle's beats, and the pieces in each beat add up to exactly one beat. Every
-  part has just the bars that the longest melody needs.
+- Every bar has the beats of its own section's cycle, and the pieces in each beat add up to exactly
+  one beat. Every part has just the sections' bars, so all reach each section at the same bar. The
+  length that's chosen for a score with no sections is just what its longest melody needs.
 - Adding up the tied pieces gives back the player's melody: the same notes and silences, in order
   and at their exact lengths, and then only silence.
 - The pitch that a player reads sounds, on the declared instrument, at the note's interval above
-  the home note, and has the letter that its step calls for, counting from the part's home note.
-  That home note is at most one letter from where the transposition puts it, and keeps the
-  arranger's spelling if the instrument only transposes by octaves, or not at all. Otherwise it
-  is never E#, B#, Cb or Fb, or a note with more than one sharp or flat, unless all three spellings
-  are like that.
+  its section's home note, and has the letter that its step calls for, counting from the part's home
+  note for that section. That home note is at most one letter from where the transposition puts it,
+  and keeps the arranger's spelling if the instrument only transposes by octaves, or not at all.
+  Otherwise it is never E#, B#, Cb or Fb, or a note with more than one sharp or flat, unless all
+  three spellings are like that. That a note is given the section where it begins is only tested.
 - The notes that are listed as out of range are exactly those that sound outside it, each with its
   side, and the bar, beat and part of a beat where it begins. A `written` range is turned into the
   pitches that it sounds.
-- Counting silences skips no bar, counts none twice and hides no note.
+- Counting a section's silences skips no bar, counts none twice and hides no note.
 
 **Text**
 
@@ -181,23 +276,24 @@ of memory.
   That each is then printed, with its line, column and pitch, is only tested.
 
 **Checked on every run:** that dividing by a common factor leaves nothing over, as lengths are
-joined or printed. The program would stop if it did.
+joined or printed, and that no melody outlasts the score's last bar. The program would stop if
+either failed.
 
 **Only tested**
 
-- Reading the score: its lines, brackets, suffixes, numbers, pitches and phrase names, and so which
-  of the proved operations is applied to what.
+- Reading the score: its lines, brackets, suffixes, numbers, pitches, phrase names and sections, and
+  so which of the proved operations is applied to what, and in which section's scale and cycle.
 - Choosing, among the spellings of a key that are left, the one with the fewest accidentals, and
   printing fractions in lowest terms.
-- Laying the pieces out on the sheet, with its heading, brackets, bar numbers and counts of silent
-  bars.
+- Laying the pieces out on the sheet, with its heading, sections, changes of setting, brackets, bar
+  numbers and counts of silent bars.
 - The rest of each message, the exit codes, `--player` and saving, including that a part never
   replaces the score or any other file that isn't that part.
 
 The main test makes up thousands of scores, and runs the command on each. They have any scale, up
 to three players of unequal length, several `play` lines, named phrases, lengths in bars, bar checks,
-both kinds of range, comments and any line endings. It reads each printed part back as its player
-would, and compares the notes, their spellings and times, the range reports, any mistake in timing
-and the exit code with what the shorthand meant. src/composer.tests writes the scores, and
-src/sight_reading.tests reads the parts. Other tests fill such scores up to each limit, and then
-just past it.
+both kinds of range, comments and any line endings. Half have up to five sections, with entries,
+changes of setting and miscounts. It reads each printed part back as its player would, and compares
+the notes, their spellings and times, the range reports, any mistake and the exit code with what the
+shorthand meant. src/composer.tests writes the scores, and src/sight_reading.tests reads the parts.
+Other tests fill those with no sections up to each limit, and then just past it.

@@ -680,11 +680,12 @@ test "players who read a cue in sections play what the arranger meant" (seed: u6
   with_tool(() => sight_reading.expect_faithful(meant, run_command("", input: meant.text)))
 }
 
-const example: [u8] = embed "../examples/rain.score"
+const rain: [u8] = embed "../examples/rain.score"
+const chase: [u8] = embed "../examples/chase.score"
 const typos = "0178 -,|()[]'_*@:/=+#bC\n"
 
 test "a typo anywhere gives parts or a mistake, and never a crash" (position: u16, choice: u8?) {
-  var damaged = copy example
+  var damaged = copy each(rain, chase)
   at = Int(position) % damaged.size
   if choice is some(typo) {
     damaged[at] = typos[Int(typo) % typos.size]
