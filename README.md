@@ -212,7 +212,7 @@ A score has two limits, and exactly 2,000,000 is allowed in each.
 Going over is a mistake in the score, even with `--player`. It's reported on the first line that
 takes the score over, which may be a `player` line, and before any note is made.
 
-Two million notes take up to three seconds and about 1 GB, or seven seconds and 2.5 GB if each has a
+Two million notes take up to three seconds and about 1 GB, or ten seconds and 2.5 GB if each has a
 section of its own. A phrase is made again for each different scale or length of bar that it's played
 in, so phrases that nest 5,000 deep take ten seconds in 5,000 scales. Numbers may have any length, and
 every note's length is kept exactly, so a great many notes at a speed that has thousands of digits
