@@ -1,7 +1,10 @@
 # Notes
 
 ## Open questions
-None.
+- Should `--short` drop the fractions of a beat that's shared unequally? The ticket says that those
+  in `[ ]` lose theirs, and shows only equal shares. But `(1 2 3):2` would become `[D4 E4~] [E4 F#4]`,
+  which a player reads as 1/2, 1 and 1/2 beat, and not 2/3 each. That breaks rules 2 and 3, so such a
+  beat keeps all its fractions: `[D4:2/3 E4:1/3~] [E4:1/3 F#4:2/3]`.
 
 ## Rules that must always hold
 1. Every bar adds up to exactly the beats of its own section's cycle. Nothing is rounded.
@@ -17,10 +20,14 @@ None.
    the limits is refused for its size.
 9. Every part reaches each section at the same bar, and each entry falls exactly where its `at`
    says, whatever comes before it.
-10. A score with no sections and no tempo gives the parts that it gave before there were any.
+10. Without `--short`, a score with no sections and no tempo gives the parts that it gave before
+    there were any.
+11. A short part has the same pitches, ties and `!` marks as the long one, in the same bars.
 
 ## Other rules
 - A note is split at every beat, so a note of three beats is three tied pieces.
+- `--short` goes by the printed beat, and not by how it was written: `1@2 2@2` loses its fractions,
+  and `[1 - 2]` keeps them. The legend is the same whether or not any beat keeps them.
 - No bar is short. Every part is filled with rests to the end of the last section or, if there are
   none, of the longest part's last bar. A pickup is written after a rest.
 - A range is given as it sounds, unless it says `written`.
