@@ -8,6 +8,7 @@ Build it with `stet release -o out/parts`, and then:
     out/parts examples/rain.score                    # prints every part
     out/parts examples/rain.score --player Flute     # prints one
     out/parts examples/rain.score --out tmp/session  # saves each as PLAYER.txt in that folder
+    out/parts examples/rain.score --short            # leaves out the fractions of equal shares
 
 With no file, it reads standard input. Repeat `--player`, or `-p`, for several players: each one's
 part is made once, in the score's order, and only their notes out of range are reported. If any name
@@ -18,6 +19,12 @@ the title. If anything else has the name of a part that's to be saved, it names 
 nothing. **Two cues with the same title, or with none, can't be told apart,** so one replaces the
 other's parts: give each cue its own title. If saving fails midway, as on a full disk, the message
 says that the folder may have old and new parts mixed.
+
+`--short` makes a busy bar narrower. Notes and rests that share a beat equally are printed without
+their fractions, so `[D3:1/2 A2:1/2]` becomes `[D3 A2]`, and the legend says just `Those in [ ] share
+one beat.` **A beat that's shared unequally keeps its fractions,** as in `[D6:2/3 C#6:1/3~]`, since a
+player would otherwise read it as equal. Nothing else changes, and a short part and a long one are
+saved under the same name, so either replaces the other.
 
 ## A score
 
@@ -270,7 +277,8 @@ of memory.
 **Text**
 
 - The text for one piece of a note begins with its written pitch. It has a `!` just if the note is
-  out of range, a `~` just if it's tied, and its exact share of a beat unless it fills one.
+  out of range, a `~` just if it's tied, and its exact share of a beat unless it fills one or
+  `--short` leaves that out.
 - The text of a range report begins with the player, and the bar and beat, counted from 1.
 - A run that makes all the parts without an error asks for as many reports as it has listed notes.
   That each is then printed, with its line, column and pitch, is only tested.

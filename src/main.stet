@@ -5,7 +5,7 @@ import io
 import unicode
 import ./parts { Part }
 import ./score
-import ./sheet
+import ./sheet { Style }
 import ./source { Mistake, Place }
 
 // Turns a score in scale-degree shorthand into a text part for each player.
@@ -13,6 +13,7 @@ data Options {
   file: cli.File?,      // the score, which is otherwise read from standard input
   players: List<Text>,  // make only this player's part
   out: cli.File?,       // save each part in this folder, as PLAYER.txt
+  short: Bool,          // leave out the fractions where notes share a beat equally
 } where out is none or file is not none, "--out needs a SCORE, to be sure that no part replaces it"
 
 Options is cli.Cli {
@@ -89,7 +90,7 @@ fn may_save_at(path: Path, first_line: Str) -> Bool {
   ending.is_empty() or ending.starts_with("\n") or ending.starts_with("\r\n")
 }
 
-fn save_parts(chosen: [Part], all_names: [Text], folder: Path, score_path: Path) {
+fn save_parts(chosen: [Part], style: Style, all_names: [Text], folder: Path, score_path: Path) {
   // Once a part may have been saved, a failure says so.
   claim if fails and not fails PartlySaved(_) { io.save never called }
 
@@ -108,7 +109,7 @@ fn save_parts(chosen: [Part], all_names: [Text], folder: Path, score_path: Path)
   }
 
   for part in chosen {
-    io.save("{folder}/{file_name(part)}", sheet.render(part)) catch cause {
+    io.save("{folder}/{file_name(part)}", sheet.render(part, style)) catch cause {
       fail PartlySaved { cause }
     }
   }
@@ -143,11 +144,12 @@ fn run(options: Options) -> Outcome {
     only_players(arranged, options.players)
   }
 
+  style: Style = if options.short { :short } else { :long }
   if options.out is some(folder) {
     score_path = options.file?.path() else panic("--out needs a SCORE")
-    save_parts(chosen, all_names, folder.path(), score_path)
+    save_parts(chosen, style, all_names, folder.path(), score_path)
   } else {
-    io.with_stdout(add => add(chosen.map(sheet.render).join("\n\n")))
+    io.with_stdout(add => add(chosen.map(part => sheet.render(part, style)).join("\n\n")))
   }
 
   report_outliers(options, chosen)

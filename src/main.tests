@@ -699,5 +699,5 @@ test "a typo anywhere gives parts or a mistake, and never a crash" (position: u1
     return
   }
 
-  for part in arranged { expect sheet.render(part).starts_with(part.name) }
+  for part in arranged { expect sheet.render(part, :long).starts_with(part.name) }
 }

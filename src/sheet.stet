@@ -7,16 +7,19 @@ import ./outliers { Outlier }
 import ./parts { Part }
 import ./silences { Row }
 
-const legend = """
-  A note or a rest (r) lasts one beat, and ~ ties a note to the next.
-  Those in [ ] share one beat, in the fractions shown.
-  """
+// A short part leaves out the fractions that a player can do without.
+pub table Style | legend_for_brackets: Str {
+  long          | "Those in [ ] share one beat, in the fractions shown."
+  short         | "Those in [ ] share one beat."
+}
 
-pub fn render(part: Part) -> Text {
+const legend_for_notes = "A note or a rest (r) lasts one beat, and ~ ties a note to the next."
+
+pub fn render(part: Part, style: Style) -> Text {
   rows = part.form.sections.map(section => rows_in(part, section))
   width = rows.filter_map(own => own.map(row => bar_numbers(row).size).max()).max() else 0
   var shown = setting_lines(part, 0)
-  var text = heading(part, shown)
+  var text = heading(part, shown, style)
   for at, section in part.form.sections {
     text.add("\n")
     if section.name is some(name) { text.add("== {name} ==\n") }
@@ -29,7 +32,7 @@ pub fn render(part: Part) -> Text {
     shown = settings
 
     for row in rows[at] {
-      content = row_text(part, row, section.settings.cycle)
+      content = row_text(part, row, section.settings.cycle, style)
       text.add("{bar_numbers(row).pad_start(width)} | {content} |\n")
     }
   }
@@ -49,7 +52,8 @@ pub fn first_line(part: Part) -> Text {
   if part.title is some(title) { "{part.name} - {title}" } else { part.name }
 }
 
-fn heading(part: Part, settings: [Text]) -> Text {
+fn heading(part: Part, settings: [Text], style: Style) -> Text {
+  legend = "{legend_for_notes}\n{style.legend_for_brackets}"
   warning = if part.outliers.is_empty() { "" } else { "Notes marked ! are out of range.\n" }
   "{first_line(part)}\n\n{settings.join("")}\n{legend}\n{warning}"
 }
@@ -74,32 +78,35 @@ fn bar_numbers(row: Row) -> Text {
   if row.end - row.start == 1 { "{row.end}" } else { "{row.start + 1}-{row.end}" }
 }
 
-fn row_text(part: Part, row: Row, cycle: Cycle) -> Text {
+fn row_text(part: Part, row: Row, cycle: Cycle, style: Style) -> Text {
   if row.is_silent {
     return "rest {(row.end - row.start).with_noun("bar", "bars")}"
   }
 
-  bar_text(part, part.bars[row.start], cycle)
+  bar_text(part, part.bars[row.start], cycle, style)
 }
 
 // A semicolon marks where each group of the cycle ends.
-fn bar_text(part: Part, bar: Bar, cycle: Cycle) -> Text {
+fn bar_text(part: Part, bar: Bar, cycle: Cycle, style: Style) -> Text {
   var groups = List<Text>(), start = 0
   for group in cycle.groups {
     size = fraction.to_size(group)
-    groups.push(bar.beats[start..start + size].map(beat => beat_text(part, beat)).join(" "))
+    beats = bar.beats[start..start + size]
+    groups.push(beats.map(beat => beat_text(part, beat, style)).join(" "))
     start += size
   }
 
   groups.join(" ; ")
 }
 
-fn beat_text(part: Part, beat: Beat) -> Text {
-  pieces = beat.pieces.map(piece => piece_text(part, piece)).join(" ")
+// Players read `[D4 E4]` as equal shares, so a beat that's shared unequally keeps its fractions.
+fn beat_text(part: Part, beat: Beat, style: Style) -> Text {
+  omits_shares = style is :short and beat.pieces.all(piece => piece.ticks == beat.pieces[0].ticks)
+  pieces = beat.pieces.map(piece => piece_text(part, piece, omits_shares)).join(" ")
   if beat.pieces.size == 1 { pieces } else { "[{pieces}]" }
 }
 
-fn piece_text(part: Part, piece: Piece) -> Text {
+fn piece_text(part: Part, piece: Piece, omits_share: Bool) -> Text {
   claim result.has('!') == (piece.note is some(note) and not part.can_play(note))
   claim result.has('~') == (piece.note is not none and piece.continues)
   claim if piece.note is some(note) {
@@ -108,16 +115,16 @@ fn piece_text(part: Part, piece: Piece) -> Text {
     result.starts_with("r")
   }
 
-  // A piece that isn't a whole beat ends with its exact share of one, and then any tie.
+  // Unless that's omitted, a piece of less than a beat ends with its exact share, and then any tie.
   spec shown = ":{Fraction { numerator: piece.ticks, denominator: part.ticks_per_beat }}".bytes
-  claim if piece.ticks == part.ticks_per_beat {
+  claim if omits_share or piece.ticks == part.ticks_per_beat {
     not result.has(':')
   } else {
     result.ends_with(shown) or result.ends_with(shown + "~".bytes)
   }
 
   share = Fraction { numerator: piece.ticks, denominator: part.ticks_per_beat }
-  length = if piece.ticks == part.ticks_per_beat { "" } else { ":{share}" }
+  length = if omits_share or piece.ticks == part.ticks_per_beat { "" } else { ":{share}" }
   note = piece.note else return "r{length}"
   tie = if piece.continues { "~" } else { "" }
   warning = if part.is_in_range(note) { "" } else { "!" }

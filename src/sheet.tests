@@ -1,6 +1,11 @@
 import ./score
 
-fn sheet_for(melody: Str, cycle: Str = "4", transposition: Str = "") -> Text {
+const legend = """
+  A note or a rest (r) lasts one beat, and ~ ties a note to the next.
+  Those in [ ] share one beat, in the fractions shown.
+  """
+
+fn sheet_for(melody: Str, cycle: Str = "4", transposition: Str = "", style: Style = :long) -> Text {
   text = """
     title Rain
     home D4
@@ -11,11 +16,11 @@ fn sheet_for(melody: Str, cycle: Str = "4", transposition: Str = "") -> Text {
       range A3 to D6
       play {melody}
     """
-  render(parts.arrange(score.parse(text))[0])
+  render(parts.arrange(score.parse(text))[0], style)
 }
 
-fn bar_lines(melody: Str, cycle: Str = "4") -> Text {
-  sheet_for(melody, cycle).lines().filter(line => line.ends_with("|")).join("\n")
+fn bar_lines(melody: Str, cycle: Str = "4", style: Style = :long) -> Text {
+  sheet_for(melody, cycle, style: style).lines().filter(line => line.ends_with("|")).join("\n")
 }
 
 test "a whole sheet" {
@@ -42,6 +47,22 @@ test "three notes in two beats are tied across the bar line" {
 
 test "rests are split at beats, but never tied" {
   expect bar_lines("[1 0 0 0] 0:3/2 5") == "1 | [D4:1/4 r:3/4] r [r:1/2 A4:1/2~] [A4:1/2 r:1/2] |"
+}
+
+test "a short part leaves out the fractions of a beat that's shared equally" {
+  expect bar_lines("[1 5_] [0 2 3] - [1__ 0]", "2+2", :short)
+    == "1 | [D4 A3] [r E4 F4~] ; F4 [D2! r] |"
+  expect bar_lines("1@2 2@2 [1 - 2 -] [0 0 5 -] 5:1/2", style: :short)
+    == "1 | [D4 E4] [D4 E4] [r A4] [A4 r] |"
+}
+
+test "a short part keeps every fraction of a beat that's shared unequally" {
+  expect bar_lines("(1 2 3):2 [1 2] [1 0 0]", style: :short)
+    == "1 | [D4:2/3 E4:1/3~] [E4:1/3 F4:2/3] [D4 E4] [D4:1/3 r:2/3] |"
+
+  // The first and last are equal, and then the first is a third of the beat among three pieces.
+  expect bar_lines("[1 2 - 3] [1 - 2 3 - -]", "2", :short)
+    == "1 | [D4:1/4 E4:1/2 F4:1/4] [D4:1/3 E4:1/6 F4:1/2] |"
 }
 
 test "the groups of the cycle are marked" {
@@ -98,7 +119,7 @@ test "each section shows just the settings that now read differently for this pl
       range C4 to C6
       play 1
     """
-  expect render(parts.arrange(score.parse(text))[0]) == """
+  expect render(parts.arrange(score.parse(text))[0], :long) == """
     Reed
 
     Home:  Ab4 (sounds F#4)

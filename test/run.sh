@@ -27,6 +27,9 @@ solo '1 [2 3] 5 -' > score
 expect_exit 0 "$PROGRAM" score
 expect_text out '1 | D4 [E4:1/2 F#4:1/2] A4~ A4 |'
 
+expect_exit 0 "$PROGRAM" score --short
+expect_text out '1 | D4 [E4 F#4] A4~ A4 |'
+
 solo '1 4' | expect_exit 1 "$PROGRAM"
 expect_text err '<stdin>:6:8: the scale has no step 4'
 
@@ -38,6 +41,7 @@ expect_text err 'no such file or folder'
 
 expect_exit 0 "$PROGRAM" --help
 expect_text out usage
+expect_text out --short
 
 expect_exit 0 "$PROGRAM" score --out new/folder
 "$PROGRAM" score | diff - new/folder/Flute.txt
