@@ -304,4 +304,6 @@ both kinds of range, comments and any line endings. Half have up to five section
 changes of setting and miscounts. It reads each printed part back as its player would, and compares
 the notes, their spellings and times, the range reports, any mistake and the exit code with what the
 shorthand meant. src/composer.tests writes the scores, and src/sight_reading.tests reads the parts.
-Other tests fill those with no sections up to each limit, and then just past it.
+Other tests fill those with no sections up to each limit, and then just past it. Another runs such
+scores with `--short`, puts back the fractions that a player would assume, and expects the long parts,
+with the same reports and exit code.

@@ -831,6 +831,16 @@ test "players who read a cue in sections play what the arranger meant" (seed: u6
   with_tool(() => sight_reading.expect_faithful(meant, run_command("", input: meant.text)))
 }
 
+test "a short part reads just as the long one does, and has the same reports" (seed: u64)
+    with scenarios {
+  text = composer.compose(seed, has_sections: each(false, true)).text
+  with_tool(() => {
+    short = run_command("--short", input: text)
+    expect CommandResult { ..short, stdout: sight_reading.in_full(short.stdout) }
+      == run_command("", input: text)
+  })
+}
+
 const rain: [u8] = embed "../examples/rain.score"
 const chase: [u8] = embed "../examples/chase.score"
 const typos = "0178 -,|()[]'_*@:/=+#bC\n"

@@ -216,3 +216,31 @@ pub fn expect_faithful(meant: Composition, run: CommandResult) {
   expect_parts(meant, sheets, reports)
   expect run.exit_code == if reports.is_empty() { 0 } else { 3 }
 }
+
+// Takes what's inside `[ ]` in a short part. If that has no fractions, a player shares it equally.
+fn with_shares(beat: Str) -> Text {
+  words = beat.words().list()
+  share = ":1/{words.size}"
+  if beat.has(':') {
+    expect not words.all(word => word.trim_suffix("~").ends_with(share))
+    return beat
+  }
+
+  words
+    .map(word => {
+      if word.ends_with("~") { "{word.trim_suffix("~")}{share}~" } else { "{word}{share}" }
+    })
+    .join(" ")
+}
+
+// Pencils in what a short part leaves out, which should give the long one.
+pub fn in_full(short: Str) -> Text {
+  chunks = short.split('[').list()
+  var text: Text = chunks[0]
+  for chunk in chunks[1..] {
+    (inside, some(after)) = chunk.cut(']') else panic("each bracket is closed")
+    text.add(if inside.is_blank() { "[{inside}]{after}" } else { "[{with_shares(inside)}]{after}" })
+  }
+
+  text.replace("share one beat.\n", "share one beat, in the fractions shown.\n")
+}

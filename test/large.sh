@@ -9,11 +9,12 @@ repeat() {
 # Any lines that go before the flute's, each with its line ending.
 sections=''
 
-# Saves the flute's part for this melody in the file out.
+# Saves the flute's part for this melody in the file out. Any options follow the melody.
 play() {
   printf 'home D4\nscale 1 2 3 5 6\ncycle 4\n%splayer Flute\nrange C4 to C7\nplay %s\n' \
     "$sections" "$1" > score
-  "$PROGRAM" score > out
+  shift
+  "$PROGRAM" score "$@" > out
 }
 
 # The melody is refused, for the line of the score that has this number, within seconds.
@@ -50,6 +51,9 @@ expect_line 'E4:1/1267650600228229401496703205376] F#4~ F#4~ F#4 |'
 # Exactly at both limits.
 play '(1 2 3 5)*500000'
 expect_line '500000 | D4 E4 F#4 A4 |'
+
+play '[1 2 3 5]*500000' --short
+expect_line '125000 | [D4 E4 F#4 A4] [D4 E4 F#4 A4] [D4 E4 F#4 A4] [D4 E4 F#4 A4] |'
 
 play '0:499999 bars 1'
 expect_line '1-499999 | rest 499,999 bars |'
