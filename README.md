@@ -278,7 +278,9 @@ of memory.
 
 - The text for one piece of a note begins with its written pitch. It has a `!` just if the note is
   out of range, a `~` just if it's tied, and its exact share of a beat unless it fills one or
-  `--short` leaves that out.
+  `--short` leaves that out. So a piece has the same pitch and marks in a short part as in a long one.
+- A beat's fractions are left out just if the part is short, and dividing the beat equally gives each
+  piece its exact length. That a part is short just if `--short` was given is only tested.
 - The text of a range report begins with the player, and the bar and beat, counted from 1.
 - A run that makes all the parts without an error asks for as many reports as it has listed notes.
   That each is then printed, with its line, column and pitch, is only tested.

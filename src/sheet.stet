@@ -1,5 +1,5 @@
 // Prints a part as the text that goes on its player's stand.
-import ./bars { Bar, Beat, Piece }
+import ./bars { Bar, Beat, Piece, ticks_of }
 import ./cycle { Cycle }
 import ./form { Section }
 import ./fraction { Fraction }
@@ -100,8 +100,20 @@ fn bar_text(part: Part, bar: Bar, cycle: Cycle, style: Style) -> Text {
 }
 
 // Players read `[D4 E4]` as equal shares, so a beat that's shared unequally keeps its fractions.
+fn Style.omits_shares(self, beat: Beat) -> Bool {
+  // They're omitted just if a player who divides the beat equally gets every length right.
+  claim result
+    == (self is :short and every piece in beat.pieces {
+      piece.ticks.value() * beat.pieces.size == ticks_of(beat.pieces)
+    })
+
+  self is :short and beat.pieces.all(piece => piece.ticks.compare(beat.pieces[0].ticks) == 0)
+}
+
 fn beat_text(part: Part, beat: Beat, style: Style) -> Text {
-  omits_shares = style is :short and beat.pieces.all(piece => piece.ticks == beat.pieces[0].ticks)
+  claim before piece_text(_, _, omits_share) { omits_share == style.omits_shares(beat) }
+
+  omits_shares = style.omits_shares(beat)
   pieces = beat.pieces.map(piece => piece_text(part, piece, omits_shares)).join(" ")
   if beat.pieces.size == 1 { pieces } else { "[{pieces}]" }
 }
@@ -121,6 +133,12 @@ fn piece_text(part: Part, piece: Piece, omits_share: Bool) -> Text {
     not result.has(':')
   } else {
     result.ends_with(shown) or result.ends_with(shown + "~".bytes)
+  }
+
+  // With no share, it's the pitch and those marks alone.
+  claim if omits_share {
+    pitch = if piece.note is some(note) { "{part.written(note)}".bytes } else { "r".bytes }
+    result.size == pitch.size + Int(result.has('!')) + Int(result.has('~'))
   }
 
   share = Fraction { numerator: piece.ticks, denominator: part.ticks_per_beat }
