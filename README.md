@@ -261,6 +261,9 @@ of memory.
 - Every bar has the beats of its own section's cycle, and the pieces in each beat add up to exactly
   one beat. Every part has just the sections' bars, so all reach each section at the same bar. The
   length that's chosen for a score with no sections is just what its longest melody needs.
+- In a score with no sections, no melody outlasts the last bar, and no check at run time is needed
+  for that. With sections it isn't proved, since it rests on measuring the lines, but it's checked on
+  every run.
 - Adding up the tied pieces gives back the player's melody: the same notes and silences, in order
   and at their exact lengths, and then only silence.
 - The pitch that a player reads sounds, on the declared instrument, at the note's interval above
@@ -286,8 +289,8 @@ of memory.
   That each is then printed, with its line, column and pitch, is only tested.
 
 **Checked on every run:** that dividing by a common factor leaves nothing over, as lengths are
-joined or printed, and that no melody outlasts the score's last bar. The program would stop if
-either failed.
+joined or printed, and, in a score with sections, that no melody outlasts the last bar. The program
+would stop if either failed.
 
 **Only tested**
 

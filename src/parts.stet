@@ -109,10 +109,11 @@ pub fn arrange(score: Score) -> List<Part> {
 
 fn Part.new(player: Player, score: Score, take timeline: Timeline) -> Part {
   proved require timeline.lays_out(player.melody)
+  proved require score.form.has_sections() or player.ends_within(score.form)
   claim result.is_faithful_to(player, score)
 
   form = score.form
-  if timeline.ticks.compare(form.beats.mul(timeline.ticks_per_beat)) > 0 {
+  if form.has_sections() and timeline.ticks.compare(form.beats.mul(timeline.ticks_per_beat)) > 0 {
     panic("a melody ends within the score's last bar")
   }
 

@@ -17,7 +17,18 @@ import ./source { Line, Mistake, Place, Token }
 
 pub data Player { name: Text, instrument: Instrument, melody: Phrase }
 
-pub data Score { title: Text?, form: Frozen<Form>, players: List<Player> }
+// The melody doesn't outlast the form's last bar.
+pub spec fn Player.ends_within(self, form: Form) -> Bool {
+  phrase.total_ticks(@melody.events) <= form.beats.value() * @melody.ticks_per_beat.value()
+}
+
+pub type Score {
+  pub readonly title: Text?,
+  pub readonly form: Frozen<Form>,
+  pub readonly players: List<Player>,
+}
+  // With sections, this rests on how the lines were measured, so each part checks it instead.
+  claim @form.has_sections() or every player in @players { player.ends_within(@form) }
 
 pub fn parse(text: Str) -> Score {
   var lines = source.statements(text)
@@ -45,6 +56,7 @@ spec fn is_longest(count: Int, players: [Player], cycle: Cycle) -> Bool {
 fn form_to_fit(players: [Player], settings: Settings) -> Form {
   claim result.sections.size == 1 and result.sections[0].settings == settings
   claim is_longest(result.bars.value(), players, settings.cycle)
+  claim not result.has_sections() and every player in players { player.ends_within(result) }
 
   var longest = Nat.zero()
   for at, player in players {
@@ -52,6 +64,11 @@ fn form_to_fit(players: [Player], settings: Settings) -> Form {
 
     needed = settings.cycle.bar_count(player.melody.ticks(), player.melody.ticks_per_beat)
     if needed.compare(longest) > 0 { longest = needed }
+  }
+
+  prove every player in players {
+    phrase.total_ticks(player.melody.events)
+      <= longest.value() * settings.cycle.bar_ticks(player.melody.ticks_per_beat)
   }
 
   Form.without_sections(settings, longest)
