@@ -227,66 +227,60 @@ can still use up the memory. Then the command exits with 102, or the system stop
 
 ## What's proved, and what's tested
 
-The proofs are of each stage, and say what it gives if it finishes. They don't rule out running out
-of memory.
+The command reads the score, works out the music, and lays it out as text. The proofs cover the
+middle step and some of the last. Each says what one operation gives, if it finishes, so they don't
+rule out running out of memory. The jobs that feed those operations are under **Only tested**, below.
 
 **Steps and phrases**
 
 - A step with an accidental is that far from the major scale's. A bare step is as the scale gives
-  it, and is refused just if the scale leaves it out. With sections, finding the steps of the phrases
-  that a line plays is only tested.
+  it, and is refused if, and only if, the scale leaves it out.
 - Joining phrases, or a player's lines, keeps every note, rest, hold and bar check, in order and at
   its exact length. A repeat is that many exact copies. An octave shift moves each note by whole
   octaves, and changes nothing else.
 - Squeezing a phrase makes it last exactly the beats asked for, and keeps its proportions. A change
   of speed divides each length exactly.
 
-**Limits**
+**Limits and sections,** provided that each line was measured correctly, which is only tested
 
-- Given what each line holds and how long each part lasts, a line is refused for its size just if it
-  takes the score over a limit. Measuring the lines is only tested, as is how soon they're refused.
+- A line is refused as too large if, and only if, it takes the score over a limit.
+- Each section begins, in bars and in beats, exactly where those before it end.
+- A `play` line is refused as too long if, and only if, it runs past its section's end.
+- An `at` for a known section is refused if, and only if, there's no such bar or the player has
+  passed it. Otherwise its rest ends exactly where that bar begins.
 
-**Sections**
+**Bars and ties**
 
-- Each section begins, in bars and in beats, just where those before it end.
-- Given how long a player's lines last, a `play` line is refused for its length just if it runs past
-  its section's end. An `at` for a known section is refused just if that has no such bar, or the
-  player has passed it. Otherwise its rest ends exactly where that bar begins. Measuring the lines
-  is only tested, as is putting that rest into the melody.
-
-**Parts,** from the players' melodies up to the point where they're turned into text
-
-- A melody is refused just if a bar check is off a bar line, or a hold has nothing before it. The
-  place that's given is that of the first such mistake in that melody.
-- Every bar has the beats of its own section's cycle, and the pieces in each beat add up to exactly
-  one beat. Every part has just the sections' bars, so all reach each section at the same bar. The
-  length that's chosen for a score with no sections is just what its longest melody needs.
-- In a score with no sections, no melody outlasts the last bar, and no check at run time is needed
-  for that. With sections it isn't proved, since it rests on measuring the lines, but it's checked on
-  every run.
+- A melody is refused for its timing if, and only if, a bar check is off a bar line or a hold has
+  nothing before it. The first such mistake in that melody is the one that's reported.
+- Every bar has the beats of its own section's cycle, and each beat adds up exactly.
+- All the parts have the same bars, and reach each section at the same one.
+- A score with no sections has as many bars as its longest melody needs, so **no melody outlasts the
+  last bar.** With sections that isn't proved, but it's checked on every run.
 - Adding up the tied pieces gives back the player's melody: the same notes and silences, in order
   and at their exact lengths, and then only silence.
-- The pitch that a player reads sounds, on the declared instrument, at the note's interval above
-  its section's home note, and has the letter that its step calls for, counting from the part's home
-  note for that section. That home note is at most one letter from where the transposition puts it,
-  and keeps the arranger's spelling if the instrument only transposes by octaves, or not at all.
-  Otherwise it is never E#, B#, Cb or Fb, or a note with more than one sharp or flat, unless all
-  three spellings are like that. That a note is given the section where it begins is only tested.
-- The notes that are listed as out of range are exactly those that sound outside it, each with its
-  side, and the bar, beat and part of a beat where it begins. A `written` range is turned into the
-  pitches that it sounds.
-- Counting a section's silences skips no bar, counts none twice and hides no note.
+- Gathering silent bars into one line skips no bar, takes none twice and hides no note. The count
+  and the bar numbers that are printed on that line are only tested.
 
-**Text**
+**Pitches and ranges**
 
-- The text for one piece of a note begins with its written pitch. It has a `!` just if the note is
-  out of range, a `~` just if it's tied, and its exact share of a beat unless it fills one or
-  `--short` leaves that out. So a piece has the same pitch and marks in a short part as in a long one.
-- A beat's fractions are left out just if the part is short, and dividing the beat equally gives each
-  piece its exact length. That a part is short just if `--short` was given is only tested.
-- The text of a range report begins with the player, and the bar and beat, counted from 1.
-- A run that makes all the parts without an error asks for as many reports as it has listed notes.
-  That each is then printed, with its line, column and pitch, is only tested.
+- What a player reads sounds, on that instrument, at the step's pitch above its section's home note.
+  It has the letter that the step calls for, counting from the part's home note.
+- A part's home note keeps the arranger's spelling if the instrument doesn't transpose, or does so
+  only by octaves. Otherwise it's within one letter of where the transposition puts it, and is never
+  E#, B#, Cb, Fb or a note with several sharps or flats, unless all three choices are like that.
+- The notes that are found to be out of range are exactly those that sound outside it, whether the
+  range was given as sounding or `written`. Each is rightly called above or below, and has the bar,
+  beat and part of a beat where it begins.
+
+**Printed notes and reports**
+
+- Each printed piece of a note begins with its written pitch. It has a `!` if, and only if, it's out
+  of range, and a `~` if, and only if, it's tied. All of that holds with or without `--short`.
+- A piece that's shorter than a beat shows its exact fraction. The one exception is a beat that's
+  printed short and is shared equally, which shows none.
+- A run that makes all the parts makes as many range reports as there are notes out of range. After
+  the place in the score, a report gives the player, and the bar and beat, counted from 1.
 
 **Checked on every run:** that dividing by a common factor leaves nothing over, as lengths are
 joined or printed, and, in a score with sections, that no melody outlasts the last bar. The program
@@ -295,13 +289,20 @@ would stop if either failed.
 **Only tested**
 
 - Reading the score: its lines, brackets, suffixes, numbers, pitches, phrase names and sections, and
-  so which of the proved operations is applied to what, and in which section's scale and cycle.
+  so which of the proved operations is applied to what. That includes turning a length in bars into
+  beats, and putting an `at`'s rest into the melody.
+- Giving each note the home, scale and cycle of the section where it begins, and checking the steps
+  of a named phrase against that scale.
+- Measuring each line, adding up a player's lines to hold against the limits, and how soon a score
+  that's too large is refused.
 - Choosing, among the spellings of a key that are left, the one with the fewest accidentals, and
   printing fractions in lowest terms.
 - Laying the pieces out on the sheet, with its heading, sections, changes of setting, brackets, bar
-  numbers and counts of silent bars.
-- The rest of each message, the exit codes, `--player` and saving, including that a part never
-  replaces the score or any other file that isn't that part.
+  numbers and counts of silent bars. So it's only tested that a whole short part matches the long
+  one bar for bar, and that beats are printed short when `--short` is given, and only then.
+- That each range report is printed, with the right line, column and pitch.
+- The other messages, the exit codes, `--player` and saving, including that a part never replaces
+  the score or any other file that isn't that part.
 
 The main test makes up thousands of scores, and runs the command on each. They have any scale, up
 to three players of unequal length, several `play` lines, named phrases, lengths in bars, bar checks,
