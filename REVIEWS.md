@@ -36,3 +36,41 @@ Each follows from README.md or NOTES.md, so none is counted as a bug. The likeli
    begins with a rest. There's no warning.
 5. **Should a number's digits be limited?** `(1*100000)@1/N@N`, where N has 10,000 digits, is a
    twentieth of the limit and takes 1.7 GB. No real score is likely to do this.
+
+## 2027-01-08, at 9d293d1 (a second look at the same code)
+
+**No bug was found.** This review used a release build, and looked where the one above didn't.
+
+### What was tried
+- 60,000 scores with slips in them: a word dropped, added or changed, a line moved or doubled, or the
+  file cut short. Nine in ten were refused, and none panicked. Each range report pointed at a step,
+  and each "but found" message at the text that it quoted.
+- The same scores through older builds. Parts, messages and exit codes were just as before `--short`
+  (890a5fe). With no sections or tempo, parts and exit codes were as before sections (6f71faa).
+- All 72 melakartas, on 21 home notes, for 13 transpositions. Every note sounded right and agreed with
+  its section's `Home:` and `Scale:` lines, and no part was moved to an awkward home note.
+- About 100 odd lines by hand: suffixes on holds and empty groups, bars mixed with beats, a note held
+  through four sections, sections named `bar` and `2`, ranges that end on B# or Cb, and which of two
+  mistakes is reported.
+- Saving with a write, sync, rename or lock made to fail. Each exited with 2, and warned of mixed parts
+  if saving had begun. After Ctrl-C or a kill, the next run cleared up. A file that was changed while
+  the run waited for the folder's lock was left alone.
+- A full, closed, slow or non-blocking output, and paths that aren't UTF-8. Nothing was lost silently.
+- Other shapes of size: 10,000 different speeds, 50,000 tuplets, 100 players in 400 sections, 500,000
+  players, and one bar of two million beats each took under 2 s and 700 MB. The slowest was two million
+  notes inside 100 brackets, at 7 s.
+
+Not tried: a user without permission to write, a disk that ignores case, and a network disk.
+
+### For the owner to decide
+These also follow from README.md or NOTES.md, and add to the five above. The likeliest to hurt is first.
+
+6. **Should `--player` with `--out` warn that the other saved parts no longer line up?** Save Flute and
+   Horn, change `section A 4 bars` to 5, and save again with `-p Flute`. The next section is now at
+   bar 6 in Flute.txt and bar 5 in Horn.txt. Both have the same title, and the exit code is 0.
+7. **Should a score with no title replace a file that only begins with the player's name?** Your own
+   Flute.txt, with `Flute` on its first line and notes under it, is replaced without a word. That's the
+   first-line rule, but README.md warns only about other cues, and losing such notes prompted the rule.
+8. **Should `//` need a space before it?** In `play 1:3//2 2:1/2 3 4 |`, a slip for `3/2`, the rest of
+   the line is a comment, and so is the bar check that would have caught it. The part has one note of
+   three beats, the next line comes in a beat early, and the exit code is 0.
