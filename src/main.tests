@@ -544,6 +544,27 @@ test "saving one cue doesn't replace another cue's parts" with scenarios {
   })
 }
 
+test "my own notes aren't replaced, though they begin with the player's name" with scenarios {
+  with_tool(() => {
+    write_file("cue.score", "{flute}play 1 2 3 4\n")
+    write_file("session/Flute.txt", "Flute\nBooked for 10 am\n")
+    expect run_command("cue.score --out session")
+      == refused("nothing was saved, since session/Flute.txt isn't a part headed `Flute`")
+    expect read_file("session/Flute.txt") == "Flute\nBooked for 10 am\n"
+  })
+}
+
+test "a part whose lines now end in CR LF is still replaced" with scenarios {
+  scale = "C D E F G A B"
+  with_tool(() => {
+    write_file("cue.score", "{flute}play 1 2 3 4\n")
+    earlier = sheet_of("Flute", "C4", scale, "1 | G4 F4 E4 D4 |")
+    write_file("session/Flute.txt", earlier.replace("\n", "\r\n"))
+    expect run_command("cue.score --out session") == CommandResult {}
+    expect read_file("session/Flute.txt") == sheet_of("Flute", "C4", scale, "1 | C4 D4 E4 F4 |")
+  })
+}
+
 // Every file and folder on the machine.
 fn disk_contents() -> (Map<Text, List<u8>>, Map<Text, Bool>) {
   main_host().edit_disk(disk => (disk.files, disk.folders))
