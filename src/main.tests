@@ -611,6 +611,69 @@ test "a save replaces only that player's part for that title, or changes nothing
   })
 }
 
+// From the rule's words. It holds of any file, whoever wrote it.
+fn begins_as_part(contents: Str, first_line: Str) -> Bool {
+  [first, second, third, ..] = contents.replace("\r\n", "\n").split('\n').list() else return false
+  first == first_line and second.is_empty() and third.starts_with("Home:")
+}
+
+// Each is made in one of a file's first lines, so that it only just is, or isn't, a part.
+type Slip = drop_line | cut_short(Column) | drop_byte(Column) | insert(Column, Stray) | end_in_cr_lf
+type Column = Int where 0 <= it <= 14
+type FirstLines = Int where 0 <= it <= 3
+type Slips = List<(FirstLines, Slip)> where it.size <= 3
+
+table Stray | text: Str {
+  space     | " "
+  line_feed | "\n"
+  cr        | "\r"
+  mark      | "\u{feff}"
+  note      | "Booked for 10 am\n"
+}
+
+fn with_slips(part: Str, slips: Slips) -> Text {
+  var lines: List<List<u8>> = part.lines().map(line => copy "{line}\n".bytes)
+  for (at, slip) in slips {
+    if at >= lines.size { continue }
+    line = lines[at]
+    match slip {
+      :drop_line => lines[at].clear()
+      :cut_short(column) => {
+        lines[at].truncate(column)
+        lines.truncate(at + 1)
+      }
+      :drop_byte(column) => if column < line.size { _ = lines[at].remove(column) }
+      :insert(column, stray) => {
+        start = line.first_items(column)
+        lines[at] = concat([start, stray.text, line[start.size..]])
+      }
+      :end_in_cr_lf => lines[at] = line.replace("\n", "\r\n")
+    }
+  }
+
+  lines.join([]).utf8_lossy()
+}
+
+test "a file is replaced if, and only if, it begins as the part does" (slips: Slips)
+    with scenarios {
+  (title, first_line) = each(("", "Horn"), ("title Cue 4\n", "Horn - Cue 4"))
+  with_tool(() => {
+    write_file("cue", "{title}{duet}")
+    part = run_command("cue -p Horn").stdout
+    contents = with_slips(part, slips)
+    write_file("out/Horn.txt", contents)
+    before = disk_contents()
+    run = run_command("cue -o out")
+    if begins_as_part(contents, first_line) {
+      expect run == CommandResult {} and read_file("out/Horn.txt") == part
+    } else {
+      expect run
+        == refused("nothing was saved, since out/Horn.txt isn't a part headed `{first_line}`")
+      expect disk_contents() == before
+    }
+  })
+}
+
 test "of two cues that are saved in one folder at once, one is refused" with scenarios {
   with_tool(() => {
     write_file("cue", "title Cue 5\n{duet}")
