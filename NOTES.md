@@ -14,8 +14,8 @@
    the note begins, however its key is spelled.
 5. Every note outside an instrument's range is reported, and none is ever moved.
 6. A player who counts a long silence comes back in at the right bar.
-7. Saving never replaces a file that isn't this player's part for this title, and a refusal leaves
-   the folder as it was.
+7. Saving never replaces a file that doesn't begin as this player's part for this title does, and a
+   refusal leaves the folder as it was.
 8. A score that's over a limit is refused within seconds, however large its numbers, and none within
    the limits is refused for its size.
 9. Every part reaches each section at the same bar, and each entry falls exactly where its `at`
@@ -69,6 +69,6 @@
 - `--out` saves nothing if a part would replace the score or another player's part, even one that
   `--player` leaves out. So it needs the score to be named as a file, and refuses standard input or
   a pipe.
-- A saved part's first line may end with LF or CR LF, or end the file. A symbolic link isn't a part,
-  wherever it leads. If several things are in the way, the first is named.
+- A saved part may mix LF and CR LF. A file that begins with a byte-order mark isn't a part, and nor
+  is a symbolic link, wherever it leads. If several things are in the way, the first is named.
 - Runs that save in one folder take turns, if its disk has locks. They can't keep out other programs.

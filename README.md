@@ -14,11 +14,13 @@ With no file, it reads standard input. Repeat `--player`, or `-p`, for several p
 part is made once, in the score's order, and only their notes out of range are reported. If any name
 is unknown, nothing is made. A second `--out` is refused.
 
-`--out` replaces a file only if its first line is exactly the new part's, which has the player and
-the title. If anything else has the name of a part that's to be saved, it names that and saves
-nothing. **Two cues with the same title, or with none, can't be told apart,** so one replaces the
-other's parts: give each cue its own title. If saving fails midway, as on a full disk, the message
-says that the folder may have old and new parts mixed.
+`--out` replaces a file only if it begins as the new part does: with exactly its first line, which
+has the player and the title, then an empty line, and then `Home:`. Lines may end in LF or CR LF. If
+anything else has the name of a part that's to be saved, it names that and saves nothing. **Lines
+that you add by hand to a saved part are lost when it's replaced.** **Two cues with the same title,
+or with none, can't be told apart,** so one replaces the other's parts: give each cue its own title.
+If saving fails midway, as on a full disk, the message says that the folder may have old and new
+parts mixed.
 
 `--short` makes a busy bar narrower. Notes and rests that share a beat equally are printed without
 their fractions, so `[D3:1/2 A2:1/2]` becomes `[D3 A2]`, and the legend says just `Those in [ ] share

@@ -79,15 +79,24 @@ fn check_names(chosen: [Part], all_names: [Text], folder: Path, score_path: Path
   }
 }
 
-// Either nothing has this name, or it's a plain file with just this first line.
-fn may_save_at(path: Path, first_line: Str) -> Bool {
-  found = file_details.metadata(path, follow: false) else return true
-  if found.kind != :file { return false }
+// The file's first bytes, with LF for each CR LF. Returns none for anything but a plain file.
+fn read_start(path: Path, max_bytes: Size) -> List<u8>? {
+  if file_details.metadata(path, follow: false)?.kind != :file { return none }
 
-  var start = List.filled(first_line.size + "\r\n".size, u8(0))
+  var start = List.filled(max_bytes, u8(0))
   size = io.open(path).read_at(0, edit start)
-  ending = start[..size].strip_prefix(first_line) else return false
-  ending.is_empty() or ending.starts_with("\n") or ending.starts_with("\r\n")
+  start[..size].replace("\r\n", "\n")
+}
+
+fn is_part(path: Path, first_line: Str) -> Bool {
+  opening = sheet.opening(first_line)
+  read_start(path, size_in_cr_lf(opening)) is some(start) and start.starts_with(opening)
+}
+
+fn size_in_cr_lf(text: Str) -> Size { text.size + text.count("\n") }
+
+fn may_save_at(path: Path, first_line: Str) -> Bool {
+  file_details.metadata(path, follow: false) is none or is_part(path, first_line)
 }
 
 fn save_parts(chosen: [Part], style: Style, all_names: [Text], folder: Path, score_path: Path) {

@@ -519,10 +519,12 @@ test "a second --out is refused, and nothing is saved" with scenarios {
 
 test "saving replaces earlier parts, and leaves other files alone" with scenarios {
   with_tool(() => {
-    for name in ["Flute", "Horn", "Oboe"] { write_file("{name}.txt", "{name}\nearlier") }
+    for name in ["Flute", "Oboe"] { write_file("{name}.txt", "{name}\nearlier") }
+    write_file("Horn.txt", "Horn\n\nHome: earlier")
     expect run_command("duet -o . -p Horn") == CommandResult {}
     expect read_file("Horn.txt") == horn_part() and read_file("Flute.txt") == "Flute\nearlier"
 
+    write_file("Flute.txt", "Flute\n\nHome: earlier")
     expect run_command("duet -o .") == CommandResult {}
     expect read_file("Flute.txt") == flute_part() and read_file("Oboe.txt") == "Oboe\nearlier"
   })
@@ -571,20 +573,27 @@ fn disk_contents() -> (Map<Text, List<u8>>, Map<Text, Bool>) {
 }
 
 // What a file may have, where HEADING is the first line of the part that would take its name.
-const own_parts: List<Text> = ["HEADING\n\n1 | C4 |\n", "HEADING\r\n\r\n1 | C4 |\r\n", "HEADING"]
+const own_parts: List<Text> = [
+  "HEADING\n\nHome:  C4\n",
+  "HEADING\r\n\r\nHome:  C4\r\n",
+  "HEADING\r\n\nHome:",
+]
 
 const other_files: List<Text> = [
   "",
   "Ask about the mute.\n",
-  "\nHEADING\n",
-  " HEADING\n",
-  "HEADING \n",
-  "HEADING5\n",
-  "HEADING - Coda\n",
-  "Oboe - Cue 4\n",
-  "Horn - Cue \n",
-  "Horn - Cue 5\n",
-  "FLUTE - Cue 4\n",
+  "HEADING",
+  "HEADING\n\n1 | C4 |\n",
+  "HEADING\r\n\r\n1 | C4 |\r\n",
+  "\nHEADING\n\nHome:",
+  " HEADING\n\nHome:",
+  "HEADING \n\nHome:",
+  "HEADING5\n\nHome:",
+  "HEADING - Coda\n\nHome:",
+  "Oboe - Cue 4\n\nHome:",
+  "Horn - Cue \n\nHome:",
+  "Horn - Cue 5\n\nHome:",
+  "FLUTE - Cue 4\n\nHome:",
 ]
 
 test "a save replaces only that player's part for that title, or changes nothing" with scenarios {

@@ -52,6 +52,9 @@ pub fn first_line(part: Part) -> Text {
   if part.title is some(title) { "{part.name} - {title}" } else { part.name }
 }
 
+// What every part with this first line begins with, whatever its music.
+pub fn opening(first_line: Str) -> Text { "{first_line}\n\nHome:" }
+
 fn heading(part: Part, settings: [Text], style: Style) -> Text {
   legend = "{legend_for_notes}\n{style.legend_for_brackets}"
   warning = if part.outliers.is_empty() { "" } else { "Notes marked ! are out of range.\n" }
