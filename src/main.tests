@@ -358,6 +358,23 @@ test "a misread line is reported before a missing range, and that before timing"
 
 const flute = "home C4\nscale 1 2 3 4 5 6 7\ncycle 4\nplayer Flute\nrange C4 to C7\n"
 
+const touching_comment = "a `//` needs a space before it to begin a comment on this line"
+
+test "a doubled slash in a fraction is a mistake, and not a comment" with scenarios {
+  with_tool(() => {
+    expect run_command("", input: "{flute}play 1:3//2 2:1/2 3 4 |\nplay 5 6 7 1\n")
+      == CommandResult { exit_code: 1, stderr: "<stdin>:6:9: {touching_comment}\n" }
+  })
+}
+
+test "a comment may follow a space in shorthand, and anything on other lines" with scenarios {
+  text = "{flute.replace("home C4", "home C4//low")}play 1:3/2 2:1/2 3 4 | //was 1:3//2\n//play 5\n"
+  stdout = sheet_of("Flute", "C4", "C D E F G A B", "1 | C4~ [C4:1/2 D4:1/2] E4 F4 |")
+  with_tool(() => {
+    expect run_command("", input: text) == CommandResult { stdout }
+  })
+}
+
 test "a score that's over a limit is a mistake, even with --player" with scenarios {
   with_tool(() => {
     expect run_command("", input: "{flute}phrase gap = 0*2000001") == CommandResult {
