@@ -18,7 +18,7 @@ pub data Musician { name: Text, shift: Tone, lowest: Tone, highest: Tone, stroke
 
 pub data Composition {
   text: Text,
-  line_count: Size,
+  lines: List<Text>,  // Without their comments.
   setups: List<Setup>,
   phrases: List<List<Stroke>>,  // As the first section reads them.
   musicians: List<Musician>,
@@ -56,7 +56,7 @@ pub fn compose(seed: u64, has_sections: Bool = false) -> Composition {
   musicians = List.filled_by(1 + composer.rng.below(3), at => composer.musician("Violin {at + 1}"))
   Composition {
     text: typed_out(composer.lines, edit composer.rng),
-    line_count: composer.lines.size,
+    lines: composer.lines,
     setups: composer.setups,
     phrases: composer.phrases.map(readings => readings[0]),
     musicians,
@@ -64,13 +64,17 @@ pub fn compose(seed: u64, has_sections: Bool = false) -> Composition {
   }
 }
 
+pub fn has_shorthand(line: Str) -> Bool { line.words().first() is some("play" | "phrase") }
+
 // Any line may have a comment. Half the scores were pasted together, and mix their line endings.
 fn typed_out(lines: [Text], edit rng: random.Rng) -> Text {
   ending_count = if rng.below(2) == 0 { 1 } else { line_endings.size }
   var text = ""
   for at, line in lines {
     if at > 0 { text.add(line_endings[rng.below(ending_count)]) }
-    text.add("{line}{comments[rng.below(comments.size)]}")
+    comment = comments[rng.below(comments.size)]
+    gap = if has_shorthand(line) and comment.starts_with("//") { " " } else { "" }
+    text.add("{line}{gap}{comment}")
   }
 
   text

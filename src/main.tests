@@ -2,6 +2,7 @@
 import server/scenarios {
   CommandResult, check_concurrent, main_host, read_file, run_command, start_command, write_file,
 }
+import sim
 import ./composer
 import ./sight_reading
 
@@ -948,6 +949,32 @@ test "a short part reads just as the long one does, and has the same reports" (s
     short = run_command("--short", input: text)
     expect CommandResult { ..short, stdout: sight_reading.in_full(short.stdout) }
       == run_command("", input: text)
+  })
+}
+
+test "a `//` anywhere is a comment, or a mistake if it touches shorthand" (seed: u64)
+    with scenarios {
+  lines = composer.compose(seed, has_sections: each(false, true)).lines
+  at = Sim.below(lines.size)
+  column = Sim.below(lines[at].size + 1)
+  typed = "{lines[at][..column]}//{lines[at][column..]}"
+  (code, _) = typed.cut_text("//")
+  (above, below) = (lines[..at].map(line => "{line}\n").join(""), lines[at + 1..].join("\n"))
+  with_tool(() => {
+    run = run_command("", input: "{above}{typed}\n{below}")
+    if composer.has_shorthand(code) and not code.ends_with(" ") {
+      // It ranks as any line that can't be read, so only one above it comes first.
+      unreadable = run_command("", input: "{above}play ?\n{below}")
+      place = "<stdin>:{at + 1}:"
+      expect run
+        == if unreadable.stderr.starts_with(place) {
+          CommandResult { exit_code: 1, stderr: "{place}{code.size + 1}: {touching_comment}\n" }
+        } else {
+          unreadable
+        }
+    } else {
+      expect run == run_command("", input: "{above}{code}\n{below}")
+    }
   })
 }
 

@@ -96,7 +96,7 @@ const too_many_beats = "this takes the parts over their limit of 2,000,000 beats
 // The filler takes the score as near to a limit as it can go, so only the last line is too much.
 fn expect_full(meant: Composition, filler: Str, last: Str, message: Str) {
   found = mistake("{meant.text}\n{filler}\n{last}")
-  expect found.starts_with("{meant.line_count + 2}:") and found.ends_with(message)
+  expect found.starts_with("{meant.lines.size + 2}:") and found.ends_with(message)
 }
 
 test "any score may be filled to 2,000,000 signs, and no further" (seed: u64) {
