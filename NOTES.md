@@ -52,6 +52,8 @@
 - Every player starts at bar 1, and needs a range. One with no `play` line rests throughout.
 - Each statement is one line, so a bracket has to close on the line where it opens. Any of
   Unicode's line breaks ends a line, such as a word processor's soft one, or a page break.
+- A `//` that touches the text of a `play` or `phrase` line is reported at its first slash, as a line
+  that can't be read, and ahead of any other mistake on that line.
 - A phrase can't be defined twice, or be named `bar`, `bars` or like a step, such as `b2`. Its
   name has to be typed the same way each time, even where Tamil has two ways to type one vowel.
 - Going over a limit is reported where the line's shorthand, or the player's name, begins. If a line

@@ -81,7 +81,8 @@ and this is the flute's part:
 | `range C4 to C7` | Its lowest and highest notes as they sound, or, with `written` after them, as they're read. |
 | `play …` | Adds shorthand to the end of the part. Use as many of these as you like. |
 
-The first five go at the top, and `//` begins a comment.
+The first five go at the top, and `//` begins a comment. On a `play` or `phrase` line it needs white
+space before it, so `1:3//2`, a slip for `1:3/2`, is a mistake.
 
 ## Sections
 

@@ -96,6 +96,8 @@ fn parse_players(edit lines: Deque<Line>, top: Outline) -> List<Player> {
   loop {
     var line = lines.pop_front() else break
     keyword = line.next()
+    if keyword.text is "phrase" | "play" { line.expect_space_before_comment() }
+
     match keyword.text {
       "phrase" => music.define_phrase(edit line, form, edit tally)
       "player" => drafts.push(begin_player(edit line, edit names, edit tally))

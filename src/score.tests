@@ -79,6 +79,18 @@ test "mistakes in a phrase" {
     == "4:8: expected a name that starts with a letter, and isn't a step, `bar` or `bars`, but found `b2`"
 }
 
+test "any white space may come before a comment in shorthand" {
+  line = each("play", "play 1", "phrase a = 1")
+  expect mistake(solo("{line}{each(" ", "\t", "\u{a0}", "\u{3000}")}///2//")) == "no mistake"
+  expect mistake(solo("{line}///2 //")).starts_with("6:{line.size + 1}: a `//` needs a space")
+}
+
+test "a comment that touches shorthand is placed by characters, and ranks as unreadable" {
+  expect mistake(solo("phrase பல்லவி = 1:3//2")).starts_with("6:20: a `//` needs a space")
+  expect mistake(solo("play - |\nplayer Rangeless\nplay 1*2000001//2\nplay 9"))
+    .starts_with("8:15: a `//` needs a space")
+}
+
 test "mistakes in a player" {
   expect mistake(opening) == "3:1: the score has no `player`"
   expect mistake("{opening}play 1") == "4:1: `play` needs a `player` above it"

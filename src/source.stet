@@ -49,12 +49,12 @@ pub fn statements(text: Str) -> Deque<Line> {
 }
 
 // A position in one line of the score.
-pub type Line { number: Int, chars: List<Char>, at: Size }
+pub type Line { number: Int, chars: List<Char>, at: Size, has_comment: Bool }
 
 // Leaves out the line's comment.
 pub fn Line.new(number: Int, text: Str) -> Line {
-  (code, _) = text.cut_text("//")
-  var line = Line { number, chars: code.char_list(), at: 0 }
+  (code, comment) = text.cut_text("//")
+  var line = Line { number, chars: code.char_list(), at: 0, has_comment: comment is not none }
   line.skip_spaces()
   line
 }
@@ -96,6 +96,14 @@ pub fn Line.expect_token(edit self, text: Str) {
 
 pub fn Line.expect_end(self) {
   if not @is_at_end() { fail @peek().unexpected("the end of the line") }
+}
+
+// For a line of shorthand, where `3//2` is likelier to be a slip for `3/2` than a comment.
+pub fn Line.expect_space_before_comment(self) {
+  if @has_comment and @chars.last() is some(last) and not last.is_space() {
+    slash = Place { line: @number, column: @chars.size + 1 }
+    fail slash.mistake("a `//` needs a space before it to begin a comment on this line")
+  }
 }
 
 // Consumes the rest of the line as free text that's safe to print, with one space between its
