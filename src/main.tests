@@ -701,6 +701,49 @@ test "a file is replaced if, and only if, it begins as the part does" (slips: Sl
   })
 }
 
+const two_sections = """
+  title Rain
+  home C4
+  scale 1 2 3 4 5 6 7
+  cycle 4
+  section A 4 bars
+  section B 1 bar
+  player Flute
+  range C4 to C7
+  at B
+  play 1
+  player Horn
+  range C3 to C6
+  at B
+  play 3
+  """
+
+fn stale(path: Str) -> Text { "parts: {path} no longer matches the score\n" }
+
+test "saving one player's part names another's that no longer lines up" with scenarios {
+  with_tool(() => {
+    write_file("cue.score", two_sections)
+    expect run_command("cue.score --out session") == CommandResult {}
+    horn = read_file("session/Horn.txt")
+    write_file("cue.score", two_sections.replace("A 4 bars", "A 5 bars"))
+    expect run_command("cue.score --out session -p Flute")
+      == CommandResult { stderr: stale("session/Horn.txt") }
+    expect read_file("session/Horn.txt") == horn
+  })
+}
+
+test "saving names the part of a player who has been dropped" with scenarios {
+  with_tool(() => {
+    write_file("cue.score", "{two_sections}\nplayer Oboe\nrange C4 to C6\nplay 5")
+    expect run_command("cue.score --out session") == CommandResult {}
+    oboe = read_file("session/Oboe.txt")
+    write_file("cue.score", two_sections)
+    expect run_command("cue.score --out session")
+      == CommandResult { stderr: stale("session/Oboe.txt") }
+    expect read_file("session/Oboe.txt") == oboe
+  })
+}
+
 test "of two cues that are saved in one folder at once, one is refused" with scenarios {
   with_tool(() => {
     write_file("cue", "title Cue 5\n{duet}")
