@@ -1,6 +1,7 @@
 // These tests run the real main on a simulated machine.
 import server/scenarios {
-  CommandResult, check_concurrent, main_host, read_file, run_command, start_command, write_file,
+  CommandResult, check_concurrent, main_host, read_file, remove_file, run_command, start_command,
+  write_file,
 }
 import sim
 import ./composer
@@ -741,6 +742,96 @@ test "saving names the part of a player who has been dropped" with scenarios {
     expect run_command("cue.score --out session")
       == CommandResult { stderr: stale("session/Oboe.txt") }
     expect read_file("session/Oboe.txt") == oboe
+  })
+}
+
+// Without a title, the last one's part begins just as the first one's does with one.
+table Chair | player: Str     | file: Str {
+  horn      | "Horn"          | "Horn.txt"
+  doubler   | "flute/piccolo" | "flute-piccolo.txt"
+  veena     | "வீணை 1"         | "வீணை 1.txt"
+  lookalike | "Horn - Rain"   | "Horn - Rain.txt"
+}
+
+// What the arranger does to the score or the folder. Then he saves the flute's part, or all.
+type Chore =
+  | retitle
+  | lengthen
+  | drop_or_add(Chair)
+  | rewrite(Chair)
+  | convert_to_cr_lf(Chair)
+  | annotate(Chair)
+  | copy_over(Chair, Chair)
+
+data Turn { chore: Chore, saves_all: Bool, is_short: Bool }
+type Turns = List<Turn> where it.size <= 5
+
+// Each chair that's in the score has its melody.
+type Cue { has_title: Bool, bars: Int, melodies: Map<Chair, Text> }
+
+// The flute's note is out of range, so that there's a report to come after the names.
+fn Cue.text(self) -> Text {
+  title = if @has_title { "title Rain\n" } else { "" }
+  players = @melodies.map((chair, melody) => "player {chair.player}\nrange C4 to C7\nplay {melody}")
+  "{title}{flute}play 1_:{@bars} bars\n{players.join("\n")}"
+}
+
+fn Cue.carry_out(edit self, chore: Chore) {
+  match chore {
+    :retitle => @has_title = not @has_title
+    :lengthen => @bars += 1
+    :drop_or_add(chair) => if @melodies.swap_remove(chair) is none { @melodies[chair] = "[1 2]" }
+    :rewrite(chair) => @melodies[chair] = "[1 3]"
+    :convert_to_cr_lf(chair) =>
+      write_file("out/{chair.file}", saved_for(chair).replace("\n", "\r\n"))
+    :annotate(chair) => write_file("out/{chair.file}", "{saved_for(chair)}Use the mute.\n")
+    :copy_over(from, to) => write_file("out/{to.file}", saved_for(from))
+  }
+
+  write_file("cue", @text())
+}
+
+fn saved_for(chair: Chair) -> Text {
+  read_file("out/{chair.file}") else panic("each chair was saved")
+}
+
+fn Cue.is_stale(self, chair: Chair) -> Bool {
+  first_line = if @has_title { "{chair.player} - Rain" } else { "{chair.player}" }
+  begins_as_part(saved_for(chair), first_line) and ["", "--short"].all(style => {
+    run_command("cue -p '{chair.player}' {style}").stdout != saved_for(chair).replace("\r\n", "\n")
+  })
+}
+
+test "after a save, just the parts of this cue that don't match have been named" (
+  has_title: Bool,
+  turns: Turns,
+) with scenarios {
+  var cue = Cue { has_title, bars: 1, melodies: Map.of(Chair.all, chair => (chair, "[1 2]")) }
+  with_tool(() => {
+    write_file("cue", cue.text())
+    expect run_command("cue -o out").exit_code == 3
+    for turn in turns {
+      cue.carry_out(turn.chore)
+
+      // It would be in the way once the title has changed.
+      if read_file("out/Flute.txt") is not none { remove_file("out/Flute.txt") }
+
+      var options = if turn.saves_all { "" } else { "-p Flute" }
+      if turn.is_short { options.add(" --short") }
+      before = Chair.all.map(saved_for)
+      run = run_command("cue -o out {options}")
+      if turn.saves_all and run.stderr.starts_with("parts: nothing was saved") {
+        expect run.stderr.lines().size == 1 and Chair.all.map(saved_for) == before
+        continue
+      }
+
+      named = Chair.all.filter(chair => cue.is_stale(chair)).map(chair => stale("out/{chair.file}"))
+      reports = run_command("cue {options}").stderr
+      expect run == CommandResult { exit_code: 3, stderr: "{named.sorted().join("")}{reports}" }
+      for at, chair in Chair.all {
+        expect (turn.saves_all and cue.melodies.has(chair)) or saved_for(chair) == before[at]
+      }
+    }
   })
 }
 
