@@ -23,6 +23,8 @@
 10. Without `--short`, a score with no sections and no tempo gives the parts that it gave before
     there were any.
 11. A short part has the same pitches, ties and `!` marks as the long one, in the same bars.
+12. After a save, every part of this cue in the folder that can be read either matches the score or
+    has been named.
 
 ## Other rules
 - A note is split at every beat, so a note of three beats is three tied pieces.
@@ -65,12 +67,15 @@
 - Players' names are compared without regard to case, and have to differ.
 - A mistake anywhere in the score stops `--player`, even in a part that it leaves out.
 - A second `--out` is refused, even if it names the same folder.
-- `--out` leaves files of other names alone, including the part of a player who has since been
-  dropped or renamed. If the name only changed in case, and the disk doesn't tell cases apart, the
-  old part has to be removed first. A `/` in a name becomes `-`.
+- `--out` never removes a file. If a player's name only changed in case, and the disk doesn't tell
+  cases apart, the old part has to be removed first. A `/` in a name becomes `-`.
+- Old parts are named in the order of their file names' bytes, so `Viola.txt` comes before
+  `flute.txt`. A copy under another name, such as `Horn copy.txt`, isn't a part, and isn't named.
+  If the folder can't be listed after a save, a warning says so, and the exit code doesn't change.
 - `--out` saves nothing if a part would replace the score or another player's part, even one that
   `--player` leaves out. So it needs the score to be named as a file, and refuses standard input or
   a pipe.
-- A saved part may mix LF and CR LF. A file that begins with a byte-order mark isn't a part, and nor
-  is a symbolic link, wherever it leads. If several things are in the way, the first is named.
+- A saved part may mix LF and CR LF, and still match. A file that begins with a byte-order mark isn't
+  a part, and nor is a symbolic link, wherever it leads. If several things are in the way, the first
+  is named.
 - Runs that save in one folder take turns, if its disk has locks. They can't keep out other programs.

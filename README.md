@@ -22,6 +22,16 @@ or with none, can't be told apart,** so one replaces the other's parts: give eac
 If saving fails midway, as on a full disk, the message says that the folder may have old and new
 parts mixed.
 
+After a save, each other part of this cue in the folder that no longer matches the score is named on
+standard error, in order of file name and before any range reports:
+
+    parts: tmp/session/Horn.txt no longer matches the score
+
+That's any file that saving would replace for some player under this title, even one who has been
+dropped or renamed, unless it's exactly what the score now gives, long or short, in LF or CR LF.
+Files that can't be read are passed over. It's only a warning: those files and the exit code don't
+change.
+
 `--short` makes a busy bar narrower. Notes and rests that share a beat equally are printed without
 their fractions, so `[D3:1/2 A2:1/2]` becomes `[D3 A2]`, and the legend says just `Those in [ ] share
 one beat.` **A beat that's shared unequally keeps its fractions,** as in `[D6:2/3 C#6:1/3~]`, since a

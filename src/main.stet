@@ -55,18 +55,19 @@ fn only_players(arranged: [Part], names: [Text]) -> List<Part> {
 }
 
 // A player who doubles may be called "Flute/Piccolo".
-fn file_name(part: Part) -> Text { "{part.name.replace("/", "-")}.txt" }
+fn file_name(player: Str) -> Text { "{player.replace("/", "-")}.txt" }
 
 // A part that wasn't chosen counts too, since an earlier run may have saved it.
-fn check_names(chosen: [Part], all_names: [Text], folder: Path, score_path: Path) {
+fn check_names(chosen: [Part], arranged: [Part], folder: Path, score_path: Path) {
   // A pipe hides which file the score came from.
   if io.stat(score_path)?.kind != :file {
     fail Refusal { message: "--out needs SCORE to be a file, to be sure that no part replaces it" }
   }
 
-  wanted = Set.of(chosen.map(part => unicode.name_key(file_name(part))))
+  wanted = Set.of(chosen.map(part => unicode.name_key(file_name(part.name))))
   var taken = Set<Text>()
-  for name in all_names {
+  for part in arranged {
+    name = file_name(part.name)
     key = unicode.name_key(name)
     if not wanted.has(key) { continue }
     if not taken.add(key) {
@@ -99,17 +100,17 @@ fn may_save_at(path: Path, first_line: Str) -> Bool {
   file_details.metadata(path, follow: false) is none or is_part(path, first_line)
 }
 
-fn save_parts(chosen: [Part], style: Style, all_names: [Text], folder: Path, score_path: Path) {
+fn save_parts(chosen: [Part], style: Style, arranged: [Part], folder: Path, score_path: Path) {
   // Once a part may have been saved, a failure says so.
   claim if fails and not fails PartlySaved(_) { io.save never called }
 
-  check_names(chosen, all_names, folder, score_path)
+  check_names(chosen, arranged, folder, score_path)
   io.make_folders(folder)
 
-  // Keeps another run from saving between the checks and the saves, if the disk has locks.
+  // Keeps another run from changing what's been checked or saved, if the disk has locks.
   _lock: io.Lock? = io.lock("{folder}/") catch io.Error { reason: :unsupported, .. } { none }
   for part in chosen {
-    (name, first_line) = (file_name(part), sheet.first_line(part))
+    (name, first_line) = (file_name(part.name), sheet.first_line(part.name, part.title))
     if not may_save_at("{folder}/{name}", first_line) {
       fail Refusal {
         message: "nothing was saved, since {folder}/{name} isn't a part headed `{first_line}`",
@@ -118,10 +119,68 @@ fn save_parts(chosen: [Part], style: Style, all_names: [Text], folder: Path, sco
   }
 
   for part in chosen {
-    io.save("{folder}/{file_name(part)}", sheet.render(part, style)) catch cause {
+    io.save("{folder}/{file_name(part.name)}", sheet.render(part, style)) catch cause {
       fail PartlySaved { cause }
     }
   }
+
+  warn_of_stale_parts(chosen, arranged, folder)
+}
+
+// Names each other part of this cue in the folder that no longer matches the score.
+fn warn_of_stale_parts(saved: [Part], arranged: [Part], folder: Path) {
+  claim succeeds
+  claim never uses files except [files.read]
+
+  names = io.list_names(folder) catch error {
+    io.print_error("parts: couldn't look for old parts: {error.unquoted()}")
+    return
+  }
+
+  listed = Set.of(names)
+  just_saved = Set.of(saved.map(part => file_name(part.name)))
+  var indexes = Map<Text, Size>()
+  for at, part in arranged { indexes[part.name] = at }
+
+  for name in names {
+    if just_saved.has(name) { continue }
+
+    // Nothing is said of a file that can't be read.
+    owner = player_of(folder, name, listed, arranged[0].title) catch _ { continue }
+    player = owner else continue
+    if indexes.get(player) is some(at) {
+      is_current = matches("{folder}/{name}", arranged[at]) catch _ { continue }
+      if is_current { continue }
+    }
+
+    io.print_error("parts: {folder}/{name} no longer matches the score")
+  }
+}
+
+// The player, in the score or not, whose part under this title would replace the file.
+fn player_of(folder: Path, name: Str, listed: Set<Text>, title: Text?) -> Text? {
+  path: Path = "{folder}/{name}"
+
+  // The file's name doesn't say which hyphens were slashes, but a part begins with its player's.
+  stem = try name.lower_ascii().strip_suffix(".txt")
+  start = try read_start(path, stem.size)
+  player = try start.into_text()
+  if not score.is_player_name(player) { return none }
+
+  // A disk that ignores case may list the file under another spelling.
+  own_name = file_name(player)
+  has_own_name =
+    own_name == name or (not listed.has(own_name) and io.is_same_file("{folder}/{own_name}", path))
+  if has_own_name and is_part(path, sheet.first_line(player, title)) { player } else { none }
+}
+
+fn matches(path: Path, part: Part) -> Bool {
+  Style.all.any(style => {
+    text = sheet.render(part, style)
+
+    // One more byte shows whether the file goes on.
+    read_start(path, size_in_cr_lf(text) + 1) is some(start) and start == text.bytes
+  })
 }
 
 fn report_outliers(options: Options, written: [Part]) -> Outcome {
@@ -146,8 +205,7 @@ fn run(options: Options) -> Outcome {
   }
 
   arranged = parts.arrange(score.parse(read_score(options)))
-  all_names = arranged.map(file_name)
-  chosen = if options.players.is_empty() {
+  chosen: [Part] = if options.players.is_empty() {
     arranged
   } else {
     only_players(arranged, options.players)
@@ -156,7 +214,7 @@ fn run(options: Options) -> Outcome {
   style: Style = if options.short { :short } else { :long }
   if options.out is some(folder) {
     score_path = options.file?.path() else panic("--out needs a SCORE")
-    save_parts(chosen, style, all_names, folder.path(), score_path)
+    save_parts(chosen, style, arranged, folder.path(), score_path)
   } else {
     io.with_stdout(add => add(chosen.map(part => sheet.render(part, style)).join("\n\n")))
   }

@@ -629,7 +629,8 @@ test "a save replaces only that player's part for that title, or changes nothing
     if saved.has(player) and not own_parts.has(contents) {
       expect run.exit_code == 2 and run.stderr.contains("out/{player}.txt")
     } else {
-      expect run == CommandResult {}
+      is_stale = own_parts.has(contents) and not saved.has(player)
+      expect run == CommandResult { stderr: if is_stale { stale("out/{player}.txt") } else { "" } }
       for name in saved {
         files["out/{name}.txt"] = run_command("cue -p {name}").stdout.bytes
       }
@@ -742,6 +743,79 @@ test "saving names the part of a player who has been dropped" with scenarios {
     expect run_command("cue.score --out session")
       == CommandResult { stderr: stale("session/Oboe.txt") }
     expect read_file("session/Oboe.txt") == oboe
+  })
+}
+
+test "nothing is said of a file that no player's part would replace" with scenarios {
+  (name, first_line) = each(
+    ("Oboe", "Oboe - Rain"),
+    ("Oboe.bak", "Oboe - Rain"),
+    ("Oboe.TXT", "Oboe - Rain"),
+    ("oboe.txt", "Oboe - Rain"),
+    ("Oboe copy.txt", "Oboe - Rain"),
+    ("old/Oboe.txt", "Oboe - Rain"),
+    ("Oboe.txt", "Oboe"),
+    ("Oboe.txt", "Oboe - Rain 2"),
+    ("Oboe.txt", "Oboe - Rain\nBooked for 10 am"),
+    (".txt", " - Rain"),
+    (" Oboe.txt", " Oboe - Rain"),
+    ("Oboe  2.txt", "Oboe  2 - Rain"),
+    ("Oboe--2.txt", "Oboe//2 - Rain"),
+    ("Oboe\n2.txt", "Oboe\n2 - Rain"),
+  )
+  with_tool(() => {
+    write_file("cue", two_sections)
+    write_file("out/{name}", "{first_line}\n\nHome:  C4\n")
+    expect run_command("cue -o out") == CommandResult {}
+  })
+}
+
+test "a part that can't be read isn't named, and doesn't hide the next" with scenarios {
+  with_tool(() => {
+    write_file("cue", two_sections)
+    for name in ["Horn", "Oboe"] { write_file("out/{name}.txt", "{name} - Rain\n\nHome:  C4\n") }
+    main_host().edit_disk(disk => { disk.denied = ["out/Horn.txt"] })
+    expect run_command("cue -o out -p Flute") == CommandResult { stderr: stale("out/Oboe.txt") }
+  })
+}
+
+test "a disk error while looking for old parts doesn't fail the save" with scenarios {
+  with_tool(() => {
+    write_file("cue", two_sections)
+    write_file("out/Horn.txt", "Horn - Rain\n\nHome:  C4\n")
+    var warnings = Set<Text>()
+    for call in 0..60 {
+      main_host().edit_disk(disk => { disk.failing_calls = [call] })
+      run = run_command("cue -o out -p Flute")
+      if run.exit_code == 0 { warnings.add(run.stderr) }
+    }
+
+    unlisted = "parts: couldn't look for old parts: out: the system reported an error\n"
+    expect warnings == Set.of([stale("out/Horn.txt"), "", unlisted])
+  })
+}
+
+test "on a disk that ignores case, a part is known however its file is spelled" with scenarios {
+  with_tool(() => {
+    main_host().edit_disk(disk => { disk.ignores_case = true })
+    write_file("cue", two_sections)
+    write_file("out/horn.txt", run_command("cue -p Horn").stdout)
+    write_file("out/OBOE.TXT", "Oboe - Rain\n\nHome:  C4\n")
+    expect run_command("cue -o out -p Flute") == CommandResult { stderr: stale("out/OBOE.TXT") }
+  })
+}
+
+test "a part matches only if it's whole, in any mix of line endings" with scenarios {
+  with_tool(() => {
+    write_file("cue", two_sections)
+    part = run_command("cue -p Horn").stdout
+    (contents, stderr) = each(
+      (part.replace("\n\n", "\r\n\n"), ""),
+      (part.trim_end(), stale("out/Horn.txt")),
+      ("{part.replace("\n", "\r\n")}\n", stale("out/Horn.txt")),
+    )
+    write_file("out/Horn.txt", contents)
+    expect run_command("cue -o out -p Flute") == CommandResult { stderr }
   })
 }
 

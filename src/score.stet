@@ -200,6 +200,12 @@ fn begin_player(edit line: Line, edit names: Map<Text, Text>, edit tally: Tally)
   Draft { name, place }
 }
 
+// Whether a `player` line can give just this name.
+pub fn is_player_name(name: Str) -> Bool {
+  var line = Line.new(1, name)
+  (line.rest("the player's name") == name) catch _ { false }
+}
+
 fn parse_transposition(edit line: Line) -> Transposition {
   written = parse_pitch(edit line)
   line.expect_token("sounds")

@@ -48,8 +48,8 @@ fn rows_in(part: Part, section: Section) -> List<Row> {
 }
 
 // The player and the title, which are all that tell one saved part from another.
-pub fn first_line(part: Part) -> Text {
-  if part.title is some(title) { "{part.name} - {title}" } else { part.name }
+pub fn first_line(player: Str, title: Text?) -> Text {
+  if title is some(cue) { "{player} - {cue}" } else { player }
 }
 
 // What every part with this first line begins with, whatever its music.
@@ -58,7 +58,7 @@ pub fn opening(first_line: Str) -> Text { "{first_line}\n\nHome:" }
 fn heading(part: Part, settings: [Text], style: Style) -> Text {
   legend = "{legend_for_notes}\n{style.legend_for_brackets}"
   warning = if part.outliers.is_empty() { "" } else { "Notes marked ! are out of range.\n" }
-  "{first_line(part)}\n\n{settings.join("")}\n{legend}\n{warning}"
+  "{first_line(part.name, part.title)}\n\n{settings.join("")}\n{legend}\n{warning}"
 }
 
 // A section's settings as this player reads them.

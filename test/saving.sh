@@ -57,3 +57,18 @@ for kind in a_folder a_pipe a_picture a_link_to_nothing a_link_to_the_part; do
     exit 1
   fi
 done
+
+a_hard_link() { ln "$(dirname "$1")/Tuba.txt" "$1"; }
+
+# Some disks refuse a name that isn't UTF-8.
+an_odd_name() { touch "$1$(printf '\377').txt" || true; }
+
+# Once it has saved, it names an old part among any other things, and says nothing of those.
+for kind in a_folder a_pipe a_picture a_link_to_nothing a_link_to_the_part a_hard_link an_odd_name; do
+  folder="beside_$kind"
+  mkdir "$folder"
+  printf 'Tuba\n\nHome:  C4\n' > "$folder/Tuba.txt"
+  "$kind" "$folder/Flute.txt"
+  "$PROGRAM" score -p Oboe --out "$folder" 2> err
+  echo "parts: $folder/Tuba.txt no longer matches the score" | diff - err
+done
