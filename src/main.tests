@@ -225,6 +225,28 @@ test "a note that's held into a new section keeps its pitch and spelling" with s
   })
 }
 
+fn in_two_sections(lines: Str) -> Text {
+  flute.replace("player", "section A 2 bars\nsection B 2 bars\nplayer") + lines
+}
+
+const hold_after_entry = "this hold would only lengthen the rest that an `at` added"
+
+test "a note that's a beat short of its hold in the next section is a mistake" with scenarios {
+  with_tool(() => {
+    expect run_command("", input: in_two_sections("play 1:7\nat B\nplay - 2\n"))
+      == CommandResult { exit_code: 1, stderr: "<stdin>:10:6: Flute: {hold_after_entry}\n" }
+  })
+}
+
+test "a hold still lengthens a rest that I wrote, or a note that fills its section" with scenarios {
+  text = in_two_sections("at A bar 2\nplay 0 - 1 -\nat B\nplay - 2 0 0\nat B bar 2\nplay - 3\n")
+  rows = "== A ==\n1 | rest 1 bar |\n2 | r r C4~ C4~ |\n\n== B ==\n3 | C4 D4 r r |\n4 | r E4 r r |"
+  with_tool(() => {
+    expect run_command("", input: text)
+      == CommandResult { stdout: sheet_of("Flute", "C4", "C D E F G A B", rows) }
+  })
+}
+
 test "one phrase serves in several ragas and talas" with scenarios {
   text = """
     home C4
