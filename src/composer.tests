@@ -28,7 +28,7 @@ pub data Composition {
 // Each method adds to the end of the score, and returns what that means.
 type Composer {
   rng: random.Rng,
-  is_careless: Bool,  // Puts bar checks anywhere, may begin with a hold, and misjudges sections.
+  is_careless: Bool,  // Puts bar checks anywhere, holds what isn't there, and misjudges sections.
   setups: List<Setup> = [],
   section: Size = 0,
   steps: List<Int> = [],  // The letters of the bare steps that are safe on this line.
@@ -245,7 +245,7 @@ fn Composer.melody_in_sections(edit self) -> List<Stroke> {
   for _ in 0..@rng.below(8) {
     if @one_in(4) { @define_phrase() }
     if @one_in(2) { strokes += @entry(total(strokes)) }
-    if @refusal is none { strokes += @line_in_section(total(strokes)) }
+    if @refusal is none { strokes += @line_in_section(strokes) }
     if @refusal is not none { break }
   }
 
@@ -271,11 +271,12 @@ fn Composer.entry(edit self, elapsed: Ratio) -> List<Stroke> {
   }
 
   @section = section
-  if elapsed == start { [] } else { [Stroke { action: :rest, beats: start.minus(elapsed) }] }
+  if elapsed == start { [] } else { [Stroke { action: :wait, beats: start.minus(elapsed) }] }
 }
 
 // A line that would be too long is usually squeezed into all or half of the room that's left.
-fn Composer.line_in_section(edit self, elapsed: Ratio) -> List<Stroke> {
+fn Composer.line_in_section(edit self, before: [Stroke]) -> List<Stroke> {
+  elapsed = total(before)
   (name, bars) = (@setups[@section].name else panic("a section has a name"), @setups[@section].bars)
   (start, end) = (@beats_before(@section, 0), @beats_before(@section, bars))
   may_overrun = @is_careless and @one_in(8)
@@ -283,9 +284,12 @@ fn Composer.line_in_section(edit self, elapsed: Ratio) -> List<Stroke> {
 
   @begin_play()
   place = @place()
+  is_on_bar_line = elapsed.minus(start).over(ratio(@beats_per_bar())).is_whole()
+  check = if is_on_bar_line and @one_in(4) { @one_beat("| ", :bar_check) } else { [] }
   @write("(")
-  var strokes = if elapsed == ratio(0) and not @is_careless {
-    @bare_step()
+  can_hold = before.last() is some(last) and last.action is not :wait
+  var strokes = if not can_hold and not @is_careless {
+    if @one_in(2) { @one_beat("0", :rest) } else { @bare_step() }
   } else {
     if @one_in(2) { @one_beat("-", :hold) } else { [] }
   }
@@ -311,7 +315,8 @@ fn Composer.line_in_section(edit self, elapsed: Ratio) -> List<Stroke> {
     strokes += @finish_bar(reached.minus(start), may_go_on)
   }
 
-  strokes.map(stroke => Stroke { ..stroke, section: @section })
+  check.map(stroke => Stroke { ..stroke, beats: ratio(0) })
+    + strokes.map(stroke => Stroke { ..stroke, section: @section })
 }
 
 // Rests or holds up to the next bar line, and checks it. Four checked bars may follow.

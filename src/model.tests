@@ -93,8 +93,9 @@ pub Tone is Shown {
   fn text(self) -> Text { "{@without_octave()}{@letters.floor_div(7)}" }
 }
 
-// A press is counted from its section's home note. A bare step may be missing from the scale.
-pub type Action = press(Tone) | missing(Int) | rest | hold | bar_check
+// A press is counted from its section's home note. A bare step may be missing from the scale. A
+// player waits for an `at`.
+pub type Action = press(Tone) | missing(Int) | rest | wait | hold | bar_check
 
 // The place is its line and column in the score, as in "7:15". It's empty if that isn't known.
 pub data Stroke { action: Action, beats: Ratio, place: Text = "", section: Size = 0 }

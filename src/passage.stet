@@ -47,9 +47,9 @@ pub type Passage {
 
 pub fn Passage.new() -> Passage { Passage {} }
 
-pub fn Passage.rest(beats: Fraction) -> Passage {
+pub fn Passage.gap(beats: Fraction) -> Passage {
   var passage = Passage.new()
-  passage.add(:sign(:rest), Map())
+  passage.add(:sign(:gap), Map())
   passage.add(:fit(beats), Map())
   passage
 }

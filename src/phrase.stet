@@ -13,6 +13,7 @@ pub data Note { above_home: Interval, place: Place, section: Size = 0 }
 pub type Sign =
   | note(Note)
   | rest
+  | gap               // The rest that an `at` adds, which no hold may lengthen.
   | hold(Place)       // Lengthens the note or rest before it, even one in another phrase.
   | bar_check(Place)  // Takes no time, and has to fall on a bar line.
 

@@ -180,7 +180,7 @@ fn Draft.add_entry(edit self, edit line: Line, edit music: Music, top: Outline) 
   bar = if line.eat("bar") { shorthand.parse_positive(edit line) } else { whole(1) }
   line.expect_end()
   rest = @progress.enter(top.form, section, bar, name.place)
-  if not rest.numerator.is_zero() { @append(Passage.rest(rest), edit music) }
+  if not rest.numerator.is_zero() { @append(Passage.gap(rest), edit music) }
 }
 
 fn Draft.append(edit self, take passage: Passage, edit music: Music) {

@@ -6,6 +6,7 @@ fn signs(text: Str) -> Text {
   names: List<Text> = melody_of(text).events.map(event => match event.sign {
     :note(note) => "{note.above_home.semitones}"
     :rest => "rest"
+    :gap => "gap"
     :hold(_) => "hold"
     :bar_check(_) => "bar"
   })

@@ -151,13 +151,18 @@ fn position_at(elapsed: Ratio, setups: [Setup]) -> Text {
 
 // Returns none if the musician's bar checks and holds are all in order.
 fn mistake_due(musician: Musician, setups: [Setup]) -> Text? {
-  var now = ratio(0)
+  var now = ratio(0), is_waiting = false
   for stroke in musician.strokes {
     culprit = "{stroke.place}: {musician.name}"
     if stroke.action is :hold and now == ratio(0) {
       return "{culprit}: there's no note or rest before this hold"
     }
 
+    if stroke.action is :hold and is_waiting {
+      return "{culprit}: this hold would only lengthen the rest that an `at` added"
+    }
+
+    if stroke.action is not :bar_check { is_waiting = stroke.action is :wait }
     if stroke.action is :bar_check and not position_at(now, setups).ends_with("beat 1") {
       return "{culprit}: this `|` falls at {position_at(now, setups)}, and not on a bar line"
     }

@@ -19,7 +19,7 @@ pub spec fn meaning(events: [Event]) -> [Heard] {
   before = meaning(events[..events.size - 1])
   match event.sign {
     :note(note) => before + [Heard { note, ticks: event.ticks.value(), continues: false }]
-    :rest => with_silence(before, event.ticks.value())
+    :rest | :gap => with_silence(before, event.ticks.value())
     :hold(_) => lengthened(before, event.ticks.value())
     :bar_check(_) => before
   }
@@ -42,14 +42,25 @@ pub spec fn Timeline.lays_out(self, melody: Phrase) -> Bool {
     and @ticks_per_beat == melody.ticks_per_beat
 }
 
-// The event at this index is a bar check that's off a bar line, or a hold with nothing before it.
+// Apart from bar checks, the last of these events is the rest that an `at` added.
+spec fn ends_in_gap(events: [Event]) -> Bool {
+  event = events.last() else return false
+  if event.sign is :bar_check(_) {
+    ends_in_gap(events[..events.size - 1])
+  } else {
+    event.sign is :gap
+  }
+}
+
+// The event at this index is a bar check that's off a bar line, or a hold that has nothing to
+// lengthen that the arranger wrote.
 spec fn is_mistimed(melody: Phrase, at: Int, form: Form) -> Bool {
   event = melody.events.get(at) else return false
   elapsed = phrase.total_ticks(melody.events[..at])
   match event.sign {
     :bar_check(_) => not form.is_bar_line(elapsed, melody.ticks_per_beat)
-    :hold(_) => elapsed == 0
-    :note(_) | :rest => false
+    :hold(_) => elapsed == 0 or ends_in_gap(melody.events[..at])
+    :note(_) | :rest | :gap => false
   }
 }
 
@@ -80,7 +91,7 @@ pub fn Timeline.new(melody: Phrase, form: Form) -> Timeline {
 
     match event.sign {
       :note(note) => timeline.add(note, event.ticks)
-      :rest => timeline.add_silence(event.ticks)
+      :rest | :gap => timeline.add_silence(event.ticks)
       :hold(place) => {
         if timeline.sounds.is_empty() {
           fail place.mistake("there's no note or rest before this hold")
