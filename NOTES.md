@@ -49,8 +49,9 @@
   order. A part in the arranger's own key keeps his spelling.
 - A bare step that the scale leaves out is a mistake. With an accidental, as in `n4`, it's played.
   If a line plays several such steps, the first to be played is reported.
-- A hold lengthens whatever is before it, across brackets, phrases and `play` lines. After a rest
-  it's more rest, and at the start of a part it's a mistake.
+- A hold lengthens whatever is before it, across brackets, phrases and `play` lines. After a `0`
+  it's more rest. At the start of a part, or after the rest that an `at` added, it's a mistake in
+  timing, which is reported at the hold, even if that's in a named phrase.
 - Every player starts at bar 1, and needs a range. One with no `play` line rests throughout.
 - Each statement is one line, so a bracket has to close on the line where it opens. Any of
   Unicode's line breaks ends a line, such as a word processor's soft one, or a page break.

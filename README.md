@@ -169,7 +169,7 @@ two ragas. To hold a note into the next section, fill this one, and begin the ne
     play - - 5
 
 That's one tied note, which keeps the pitch and spelling that it began with. If the `at` had to
-rest, the hold is more rest.
+rest, the hold is a mistake, even with bar checks or more `at` lines between them.
 
 A miscount is a mistake. An `at` can't name a section or a bar that isn't there, or a point that the
 player has passed, and a `play` line can't run past its section's end, even with rests. A bare step
@@ -264,8 +264,9 @@ rule out running out of memory. The jobs that feed those operations are under **
 
 **Bars and ties**
 
-- A melody is refused for its timing if, and only if, a bar check is off a bar line or a hold has
-  nothing before it. The first such mistake in that melody is the one that's reported.
+- A melody is refused for its timing if, and only if, a bar check is off a bar line, or a hold has
+  nothing before it or would lengthen the rest that an `at` added. The first such mistake in that
+  melody is the one that's reported.
 - Every bar has the beats of its own section's cycle, and each beat adds up exactly.
 - All the parts have the same bars, and reach each section at the same one.
 - A score with no sections has as many bars as its longest melody needs, so **no melody outlasts the
@@ -303,7 +304,7 @@ would stop if either failed.
 
 - Reading the score: its lines, brackets, suffixes, numbers, pitches, phrase names and sections, and
   so which of the proved operations is applied to what. That includes turning a length in bars into
-  beats, and putting an `at`'s rest into the melody.
+  beats, and putting an `at`'s rest into the melody, marked as one that can't be held.
 - Giving each note the home, scale and cycle of the section where it begins, and checking the steps
   of a named phrase against that scale.
 - Measuring each line, adding up a player's lines to hold against the limits, and how soon a score

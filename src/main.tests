@@ -238,6 +238,20 @@ test "a note that's a beat short of its hold in the next section is a mistake" w
   })
 }
 
+test "a hold after an `at` that rested ranks as a mistake in timing" with scenarios {
+  held = "phrase held = () [- 2]\nat B\nplay | held"
+  (lines, start) = each(
+    (held, "8:19: Flute: {hold_after_entry}"),
+    ("{held} |", "8:19: Flute: {hold_after_entry}"),
+    ("play 1 |\n{held}", "8:8: Flute: this `|`"),
+    ("{held}\nplayer Oboe", "11:8: Oboe needs a range"),
+    ("{held}\nplay 9", "11:6: expected"),
+  )
+  with_tool(() => {
+    expect run_command("", input: in_two_sections(lines)).stderr.starts_with("<stdin>:{start}")
+  })
+}
+
 test "a hold still lengthens a rest that I wrote, or a note that fills its section" with scenarios {
   text = in_two_sections("at A bar 2\nplay 0 - 1 -\nat B\nplay - 2 0 0\nat B bar 2\nplay - 3\n")
   rows = "== A ==\n1 | rest 1 bar |\n2 | r r C4~ C4~ |\n\n== B ==\n3 | C4 D4 r r |\n4 | r E4 r r |"
@@ -269,7 +283,7 @@ test "one phrase serves in several ragas and talas" with scenarios {
       at B2 bar 2
       play line
       at Tag bar 4
-      play -:1 bar line
+      play 0:1 bar line
     player Horn
       written C4 sounds F3
       range B1 to F5
@@ -322,6 +336,8 @@ test "one phrase serves in several ragas and talas" with scenarios {
     """
   with_tool(() => {
     expect run_command("", input: text) == CommandResult { stdout }
+    expect run_command("", input: text.replace("play 0:", "play -:"))
+      == CommandResult { exit_code: 1, stderr: "<stdin>:21:8: Violin: {hold_after_entry}\n" }
   })
 }
 

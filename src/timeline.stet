@@ -82,12 +82,14 @@ pub fn Timeline.new(melody: Phrase, form: Form) -> Timeline {
   claim if fails Mistake(mistake) { is_first_mistimed(mistake.place, melody, form) }
 
   var timeline = Timeline { sounds: [], ticks: Nat.zero(), ticks_per_beat: melody.ticks_per_beat }
+  var follows_gap = false
   for at, event in melody.events {
     // The sounds so far are what the events so far mean, though a hold may yet lengthen the last.
     invariant intended(timeline.sounds) == meaning(melody.events[..at])
     invariant timeline.ticks.value() == phrase.total_ticks(melody.events[..at])
     invariant timeline.ticks_per_beat == melody.ticks_per_beat
     invariant every earlier in 0..at { not is_mistimed(melody, earlier, form) }
+    invariant follows_gap == ends_in_gap(melody.events[..at])
 
     match event.sign {
       :note(note) => timeline.add(note, event.ticks)
@@ -95,6 +97,10 @@ pub fn Timeline.new(melody: Phrase, form: Form) -> Timeline {
       :hold(place) => {
         if timeline.sounds.is_empty() {
           fail place.mistake("there's no note or rest before this hold")
+        }
+
+        if follows_gap {
+          fail place.mistake("this hold would only lengthen the rest that an `at` added")
         }
 
         timeline.lengthen(event.ticks)
@@ -106,6 +112,8 @@ pub fn Timeline.new(melody: Phrase, form: Form) -> Timeline {
         }
       }
     }
+
+    if event.sign is not :bar_check(_) { follows_gap = event.sign is :gap }
   }
 
   timeline
