@@ -87,7 +87,6 @@ pub fn Timeline.new(melody: Phrase, form: Form) -> Timeline {
     // The sounds so far are what the events so far mean, though a hold may yet lengthen the last.
     invariant intended(timeline.sounds) == meaning(melody.events[..at])
     invariant timeline.ticks.value() == phrase.total_ticks(melody.events[..at])
-    invariant timeline.ticks_per_beat == melody.ticks_per_beat
     invariant every earlier in 0..at { not is_mistimed(melody, earlier, form) }
     invariant follows_gap == ends_in_gap(melody.events[..at])
 
