@@ -301,18 +301,20 @@ fn Composer.line_in_section(edit self, before: [Stroke]) -> List<Stroke> {
     fit(edit strokes, beats)
   }
 
+  reached = elapsed.plus(total(strokes))
+  if end.exceeds(reached) and @one_in(2) {
+    may_go_on = end.minus(reached).exceeds(ratio(5 * @beats_per_bar()))
+    strokes += @finish_bar(reached.minus(start), may_go_on)
+  }
+
   for stroke in strokes {
     :missing(step) = stroke.action else continue
     advice = "to play it anyway, give it an accidental, as in `n{step}`"
     @refuse(stroke.place, "the scale of section {name} has no step {step}; {advice}")
   }
 
-  reached = elapsed.plus(total(strokes))
   if reached.exceeds(end) {
     @refuse(place, "this line runs {in_beats(reached.minus(end))} past the end of section {name}")
-  } else if reached != end and @one_in(2) {
-    may_go_on = end.minus(reached).exceeds(ratio(5 * @beats_per_bar()))
-    strokes += @finish_bar(reached.minus(start), may_go_on)
   }
 
   check.map(stroke => Stroke { ..stroke, beats: ratio(0) })
