@@ -59,6 +59,20 @@ play '0:499999 bars 1'
 expect_line '1-499999 | rest 499,999 bars |'
 expect_line '  500000 | D4 r r r |'
 
+# A part of a million notes is told from one that differs only in its last.
+duet() {
+  play "1
+player Horn
+range C4 to C7
+play [1 2]*499999 [1 $1]" --out session -p "$2" 2> err
+}
+
+duet 2 Horn
+duet 2 Flute
+diff /dev/null err
+duet 3 Flute
+echo 'parts: session/Horn.txt no longer matches the score' | diff - err
+
 # Each of these would take many gigabytes if it were written out before it was measured.
 huge=$(repeat 9 100000)
 expect_over_limit 7 '1 2 3 5
