@@ -20,8 +20,8 @@
    the limits is refused for its size.
 9. Every part reaches each section at the same bar, and each entry falls exactly where its `at`
    says, whatever comes before it.
-10. Without `--short`, a score with no sections and no tempo gives the parts that it gave before
-    there were any.
+10. A score that's still accepted gives the parts that it always has. So without `--short`, one with
+    no sections and no tempo gives those that it gave before there were any.
 11. A short part has the same pitches, ties and `!` marks as the long one, in the same bars.
 12. After a save, every part of this cue in the folder that can be read either matches the score or
     has been named.

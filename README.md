@@ -215,8 +215,9 @@ error. With `range C4 to C#6`, the flute above gets:
 | 3 | The parts were made, but some notes are out of range. |
 
 The first line that can't be read or that goes over a limit is reported first, then a missing range,
-and then a mistake in timing. A miscount of sections, or a step that its scale leaves out, ranks
-as if its `at` or `play` line couldn't be read.
+and then a mistake in timing: a bar check that's off a bar line, or a hold at the start of a part or
+after an `at` that had to rest. Any other miscount of sections, or a step that its scale leaves out,
+ranks as if its `at` or `play` line couldn't be read.
 
 ## Limits
 
@@ -295,6 +296,8 @@ rule out running out of memory. The jobs that feed those operations are under **
   printed short and is shared equally, which shows none.
 - A run that makes all the parts makes as many range reports as there are notes out of range. After
   the place in the score, a report gives the player, and the bar and beat, counted from 1.
+- Looking for parts that no longer match only reads files, and no error there fails the run. Which
+  files it names is only tested.
 
 **Checked on every run:** that dividing by a common factor leaves nothing over, as lengths are
 joined or printed, and, in a score with sections, that no melody outlasts the last bar. The program
@@ -302,9 +305,9 @@ would stop if either failed.
 
 **Only tested**
 
-- Reading the score: its lines, brackets, suffixes, numbers, pitches, phrase names and sections, and
-  so which of the proved operations is applied to what. That includes turning a length in bars into
-  beats, and putting an `at`'s rest into the melody, marked as one that can't be held.
+- Reading the score: its lines, comments, brackets, suffixes, numbers, pitches, phrase names and
+  sections, and so which of the proved operations is applied to what. That includes turning a length
+  in bars into beats, and putting an `at`'s rest into the melody, marked as one that can't be held.
 - Giving each note the home, scale and cycle of the section where it begins, and checking the steps
   of a named phrase against that scale.
 - Measuring each line, adding up a player's lines to hold against the limits, and how soon a score
@@ -316,7 +319,7 @@ would stop if either failed.
   one bar for bar, and that beats are printed short when `--short` is given, and only then.
 - That each range report is printed, with the right line, column and pitch.
 - The other messages, the exit codes, `--player` and saving, including that a part never replaces
-  the score or any other file that isn't that part.
+  the score or any other file that doesn't begin as that part does.
 
 The main test makes up thousands of scores, and runs the command on each. They have any scale, up
 to three players of unequal length, several `play` lines, named phrases, lengths in bars, bar checks,
@@ -326,4 +329,6 @@ the notes, their spellings and times, the range reports, any mistake and the exi
 shorthand meant. src/composer.tests writes the scores, and src/sight_reading.tests reads the parts.
 Other tests fill those with no sections up to each limit, and then just past it. Another runs such
 scores with `--short`, puts back the fractions that a player would assume, and expects the long parts,
-with the same reports and exit code.
+with the same reports and exit code, and another puts a `//` anywhere in them. Saving is tried over
+parts with slips in their first lines, and through made-up histories of edits to a score and its
+folder.
