@@ -92,6 +92,49 @@ test "a transposed part is printed in a key that's read, and others in mine" wit
   })
 }
 
+test "a score may be in Tamil, end its lines in CR LF, and leave a player silent" with scenarios {
+  text = """
+    title மழை
+    home E3
+    scale 1 2 b3 5 b6
+    cycle 3
+    phrase பல்லவி = 1 , [n3 #4]
+    player Guitar
+    written C4 sounds C3
+    range E2 to B5
+    play பல்லவி*2 | 5
+    player Veena
+    range C3 to C6\n
+    """
+  stdout = """
+    Guitar - மழை
+
+    Home:  E4 (sounds E3)
+    Scale: E F# G B C
+    Bar:   3 beats
+
+    {legend}
+
+    1 | E4~ E4 [G#4:1/2 A#4:1/2] |
+    2 | E4~ E4 [G#4:1/2 A#4:1/2] |
+    3 | B4 r r |
+
+
+    Veena - மழை
+
+    Home:  E3
+    Scale: E F# G B C
+    Bar:   3 beats
+
+    {legend}
+
+    1-3 | rest 3 bars |\n
+    """
+  with_tool(() => {
+    expect run_command("", input: text.replace("\n", "\r\n")) == CommandResult { stdout }
+  })
+}
+
 test "a cue changes its key, raga, tala and tempo, and its players enter by name" with scenarios {
   text = """
     title First Rain, cue 6
@@ -385,6 +428,20 @@ test "a mistake is reported at its place, and no part is printed" with scenarios
   })
 }
 
+test "a mistake in timing is reported, unless a player has no range" with scenarios {
+  (lines, report) = each(
+    (
+      "play 1:4 | 2@3 |",
+      "6:16: Flute: this `|` falls at bar 2, beat 1 + 1/3, and not on a bar line",
+    ),
+    ("play - 1\nplayer Oboe\nplay 1", "7:8: Oboe needs a range, as in `range C4 to C7`"),
+  )
+  with_tool(() => {
+    expect run_command("", input: "{flute}{lines}\n")
+      == CommandResult { exit_code: 1, stderr: "<stdin>:{report}\n" }
+  })
+}
+
 test "a misread line is reported before a missing range, and that before timing" with scenarios {
   with_tool(() => {
     mistimed = "{duet} |"
@@ -466,6 +523,13 @@ test "one player's part can be picked out" with scenarios {
     expect run_command("duet --player horn") == CommandResult { stdout: horn_part() }
     expect run_command("duet -p Oboe")
       == refused("no player is named Oboe; the score has Flute, Horn")
+  })
+}
+
+test "no part is printed if one of the names is unknown" with scenarios {
+  with_tool(() => {
+    expect run_command("-p Flute -p Tuba", input: "{flute}play 1 2 3 4\n")
+      == refused("no player is named Tuba; the score has Flute")
   })
 }
 
@@ -784,6 +848,20 @@ test "saving names the part of a player who has been dropped" with scenarios {
   })
 }
 
+test "a dropped doubler's part is named before the range reports, and left as it was"
+    with scenarios {
+  oboe = sheet_of("Oboe/Cor anglais - Rain", "C4", "C D E F G A B", "1 | G4 r r r |")
+  report = "cue.score:7:8: Flute, bar 1, beat 2: B3 is below the sounding range, C4 to C7\n"
+  with_tool(() => {
+    write_file("cue.score", "title Rain\n{flute}play 1 7_\n")
+    write_file("session/Oboe-Cor anglais.txt", oboe)
+    expect run_command("cue.score --out session")
+      == CommandResult { exit_code: 3, stderr: stale("session/Oboe-Cor anglais.txt") + report }
+    expect read_file("session/Flute.txt") == run_command("cue.score").stdout
+    expect read_file("session/Oboe-Cor anglais.txt") == oboe
+  })
+}
+
 test "nothing is said of a file that no player's part would replace" with scenarios {
   (name, first_line) = each(
     ("Oboe", "Oboe - Rain"),
@@ -991,6 +1069,27 @@ test "a player's name can't lead out of the folder" with scenarios {
   })
 }
 
+test "nothing is saved of a score that's on standard input" with scenarios {
+  with_tool(() => {
+    before = disk_contents()
+    run = run_command("--out {each("session", ".")}", input: "{flute}play 1 2 3 4\n")
+    expect run.exit_code == 2 and run.stdout.is_empty()
+    expect run.stderr.contains("--out needs a SCORE")
+    expect disk_contents() == before
+  })
+}
+
+test "nothing is saved if two players' files would have one name" with scenarios {
+  with_tool(() => {
+    doubler = flute.replace("Flute", "Flute/Piccolo")
+    write_file("cue.score", "{doubler}play 1\nplayer Flute-Piccolo\nrange C4 to C7\nplay 2\n")
+    before = disk_contents()
+    expect run_command("cue.score --out session")
+      == refused("two parts would both be saved as Flute-Piccolo.txt")
+    expect disk_contents() == before
+  })
+}
+
 test "a part never replaces the score, or another part" with scenarios {
   with_tool(() => {
     write_file("Horn.txt", duet)
@@ -1098,6 +1197,32 @@ test "a beat may be shared equally among any number, however that's written" wit
   with_tool(() => {
     expect run_command("--short", input: text) == CommandResult { stdout: short }
     expect run_command("", input: text) == CommandResult { stdout: long }
+  })
+}
+
+test "a short part keeps the fractions of just the beats that are shared unequally" with scenarios {
+  text = """
+    home D4
+    scale 1 2 3 #4 5 6 7
+    cycle 4
+    player Flute
+    range C4 to C7
+    play (1 2 3):2 [5 [6 7]] [1' 5] | (1 (2 3)@2)@2/3 0 |
+    """
+  stdout = """
+    Flute
+
+    Home:  D4
+    Scale: D E F# G# A B C#
+    Bar:   4 beats
+
+    {short_legend}
+
+    1 | [D4:2/3 E4:1/3~] [E4:1/3 F#4:2/3] [A4:1/2 B4:1/4 C#5:1/4] [D5 A4] |
+    2 | D4~ [D4 E4~] [E4:1/4 F#4:3/4] r |\n
+    """
+  with_tool(() => {
+    expect run_command("--short", input: text) == CommandResult { stdout }
   })
 }
 
