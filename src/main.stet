@@ -1,8 +1,8 @@
-// The command: reads a score, and prints its parts. Only this module uses files and streams.
+// The command: reads a score, and prints its parts.
 import cli
-import file_details
 import io
 import unicode
+import ./folder { Folder, file_name }
 import ./parts { Part }
 import ./score
 import ./sheet { Style }
@@ -54,11 +54,8 @@ fn only_players(arranged: [Part], names: [Text]) -> List<Part> {
   arranged.filter(part => wanted.has(unicode.name_key(part.name)))
 }
 
-// A player who doubles may be called "Flute/Piccolo".
-fn file_name(player: Str) -> Text { "{player.replace("/", "-")}.txt" }
-
 // A part that wasn't chosen counts too, since an earlier run may have saved it.
-fn check_names(chosen: [Part], arranged: [Part], folder: Path, score_path: Path) {
+fn check_names(chosen: [Part], arranged: [Part], folder: Folder, score_path: Path) {
   // A pipe hides which file the score came from.
   if io.stat(score_path)?.kind != :file {
     fail Refusal { message: "--out needs SCORE to be a file, to be sure that no part replaces it" }
@@ -74,52 +71,36 @@ fn check_names(chosen: [Part], arranged: [Part], folder: Path, score_path: Path)
       fail Refusal { message: "two parts would both be saved as {name}" }
     }
 
-    if io.is_same_file("{folder}/{name}", score_path) {
+    if io.is_same_file(folder.path_of(name), score_path) {
       fail Refusal { message: "the part {name} would replace the score" }
     }
   }
 }
 
-// The file's first bytes, with LF for each CR LF. Returns none for anything but a plain file.
-fn read_start(path: Path, max_bytes: Size) -> List<u8>? {
-  if file_details.metadata(path, follow: false)?.kind != :file { return none }
-
-  var start = List.filled(max_bytes, u8(0))
-  size = io.open(path).read_at(0, edit start)
-  start[..size].replace("\r\n", "\n")
+fn may_save_at(folder: Folder, name: Str, first_line: Str) -> Bool {
+  not folder.has(name) or folder.has_part(name, first_line)
 }
 
-fn is_part(path: Path, first_line: Str) -> Bool {
-  opening = sheet.opening(first_line)
-  read_start(path, size_in_cr_lf(opening)) is some(start) and start.starts_with(opening)
-}
-
-fn size_in_cr_lf(text: Str) -> Size { text.size + text.count("\n") }
-
-fn may_save_at(path: Path, first_line: Str) -> Bool {
-  file_details.metadata(path, follow: false) is none or is_part(path, first_line)
-}
-
-fn save_parts(chosen: [Part], style: Style, arranged: [Part], folder: Path, score_path: Path) {
+fn save_parts(chosen: [Part], style: Style, arranged: [Part], folder: Folder, score_path: Path) {
   // Once a part may have been saved, a failure says so.
   claim if fails and not fails PartlySaved(_) { io.save never called }
 
   check_names(chosen, arranged, folder, score_path)
-  io.make_folders(folder)
+  io.make_folders(folder.path)
 
   // Keeps another run from changing what's been checked or saved, if the disk has locks.
-  _lock: io.Lock? = io.lock("{folder}/") catch io.Error { reason: :unsupported, .. } { none }
+  _lock: io.Lock? = io.lock("{folder.path}/") catch io.Error { reason: :unsupported, .. } { none }
   for part in chosen {
     (name, first_line) = (file_name(part.name), sheet.first_line(part.name, part.title))
-    if not may_save_at("{folder}/{name}", first_line) {
+    if not may_save_at(folder, name, first_line) {
       fail Refusal {
-        message: "nothing was saved, since {folder}/{name} isn't a part headed `{first_line}`",
+        message: "nothing was saved, since {folder.path_of(name)} isn't a part headed `{first_line}`",
       }
     }
   }
 
   for part in chosen {
-    io.save("{folder}/{file_name(part.name)}", sheet.render(part, style)) catch cause {
+    io.save(folder.path_of(file_name(part.name)), sheet.render(part, style)) catch cause {
       fail PartlySaved { cause }
     }
   }
@@ -128,11 +109,11 @@ fn save_parts(chosen: [Part], style: Style, arranged: [Part], folder: Path, scor
 }
 
 // Names each other part of this cue in the folder that no longer matches the score.
-fn warn_of_stale_parts(saved: [Part], arranged: [Part], folder: Path) {
+fn warn_of_stale_parts(saved: [Part], arranged: [Part], folder: Folder) {
   claim succeeds
   claim never uses files except [files.read]
 
-  names = io.list_names(folder) catch error {
+  names = io.list_names(folder.path) catch error {
     io.print_error("parts: couldn't look for old parts: {error.unquoted()}")
     return
   }
@@ -149,38 +130,36 @@ fn warn_of_stale_parts(saved: [Part], arranged: [Part], folder: Path) {
     owner = player_of(folder, name, listed, arranged[0].title) catch _ { continue }
     player = owner else continue
     if indexes.get(player) is some(at) {
-      is_current = matches("{folder}/{name}", arranged[at]) catch _ { continue }
+      is_current = matches(folder, name, arranged[at]) catch _ { continue }
       if is_current { continue }
     }
 
-    io.print_error("parts: {folder}/{name} no longer matches the score")
+    io.print_error("parts: {folder.path_of(name)} no longer matches the score")
   }
 }
 
 // The player, in the score or not, whose part under this title would replace the file.
-fn player_of(folder: Path, name: Str, listed: Set<Text>, title: Text?) -> Text? {
-  path: Path = "{folder}/{name}"
-
+fn player_of(folder: Folder, name: Str, listed: Set<Text>, title: Text?) -> Text? {
   // The file's name doesn't say which hyphens were slashes, but a part begins with its player's.
   stem = try name.lower_ascii().strip_suffix(".txt")
-  start = try read_start(path, stem.size)
+  start = try folder.read_start(name, stem.size)
   player = try start.into_text()
   if not score.is_player_name(player) { return none }
 
   // A disk that ignores case may list the file under another spelling.
   own_name = file_name(player)
-  has_own_name =
-    own_name == name or (not listed.has(own_name) and io.is_same_file("{folder}/{own_name}", path))
-  if has_own_name and is_part(path, sheet.first_line(player, title)) { player } else { none }
+  has_own_name = own_name == name
+    or (not listed.has(own_name)
+      and io.is_same_file(folder.path_of(own_name), folder.path_of(name)))
+  if has_own_name and folder.has_part(name, sheet.first_line(player, title)) {
+    player
+  } else {
+    none
+  }
 }
 
-fn matches(path: Path, part: Part) -> Bool {
-  Style.all.any(style => {
-    text = sheet.render(part, style)
-
-    // One more byte shows whether the file goes on.
-    read_start(path, size_in_cr_lf(text) + 1) is some(start) and start == text.bytes
-  })
+fn matches(folder: Folder, name: Str, part: Part) -> Bool {
+  Style.all.any(style => folder.has_text(name, sheet.render(part, style)))
 }
 
 fn report_outliers(options: Options, written: [Part]) -> Outcome {
@@ -214,7 +193,7 @@ fn run(options: Options) -> Outcome {
   style: Style = if options.short { :short } else { :long }
   if options.out is some(folder) {
     score_path = options.file?.path() else panic("--out needs a SCORE")
-    save_parts(chosen, style, arranged, folder.path(), score_path)
+    save_parts(chosen, style, arranged, Folder { path: folder.path() }, score_path)
   } else {
     io.with_stdout(add => add(chosen.map(part => sheet.render(part, style)).join("\n\n")))
   }
