@@ -4,6 +4,7 @@ import io
 import unicode
 import ./folder { Folder, file_name }
 import ./parts { Part }
+import ./saving { PartlySaved, Refusal }
 import ./score
 import ./sheet { Style }
 import ./source { Mistake, Place }
@@ -20,11 +21,8 @@ Options is cli.Cli {
   file as "SCORE", players as "-p --player NAME", out as "-o --out FOLDER"
 }
 
-// The options ask for something that can't be done with this score.
-type Refusal { message: Text }
-
-// Saving had begun when it failed.
-type PartlySaved { cause: io.Error }
+// `--player` names someone who isn't in the score.
+type UnknownPlayer { message: Text }
 
 table Outcome      | exit_code: u8 {
   done             | 0
@@ -47,64 +45,18 @@ fn only_players(arranged: [Part], names: [Text]) -> List<Part> {
   known = Set.of(arranged.map(part => unicode.name_key(part.name)))
   if names.first_where(name => not known.has(unicode.name_key(name))) is some(unknown) {
     players = arranged.map(part => part.name).join(", ")
-    fail Refusal { message: "no player is named {unknown}; the score has {players}" }
+    fail UnknownPlayer { message: "no player is named {unknown}; the score has {players}" }
   }
 
   wanted = Set.of(names.map(name => unicode.name_key(name)))
   arranged.filter(part => wanted.has(unicode.name_key(part.name)))
 }
 
-// A part that wasn't chosen counts too, since an earlier run may have saved it.
-fn check_names(chosen: [Part], arranged: [Part], folder: Folder, score_path: Path) {
-  // A pipe hides which file the score came from.
-  if io.stat(score_path)?.kind != :file {
-    fail Refusal { message: "--out needs SCORE to be a file, to be sure that no part replaces it" }
-  }
-
-  wanted = Set.of(chosen.map(part => unicode.name_key(file_name(part.name))))
-  var taken = Set<Text>()
-  for part in arranged {
-    name = file_name(part.name)
-    key = unicode.name_key(name)
-    if not wanted.has(key) { continue }
-    if not taken.add(key) {
-      fail Refusal { message: "two parts would both be saved as {name}" }
-    }
-
-    if io.is_same_file(folder.path_of(name), score_path) {
-      fail Refusal { message: "the part {name} would replace the score" }
-    }
-  }
-}
-
-fn may_save_at(folder: Folder, name: Str, first_line: Str) -> Bool {
-  not folder.has(name) or folder.has_part(name, first_line)
-}
-
-fn save_parts(chosen: [Part], style: Style, arranged: [Part], folder: Folder, score_path: Path) {
+fn save_and_warn(chosen: [Part], style: Style, arranged: [Part], folder: Folder, score_path: Path) {
   // Once a part may have been saved, a failure says so.
   claim if fails and not fails PartlySaved(_) { io.save never called }
 
-  check_names(chosen, arranged, folder, score_path)
-  io.make_folders(folder.path)
-
-  // Keeps another run from changing what's been checked or saved, if the disk has locks.
-  _lock: io.Lock? = io.lock("{folder.path}/") catch io.Error { reason: :unsupported, .. } { none }
-  for part in chosen {
-    (name, first_line) = (file_name(part.name), sheet.first_line(part.name, part.title))
-    if not may_save_at(folder, name, first_line) {
-      fail Refusal {
-        message: "nothing was saved, since {folder.path_of(name)} isn't a part headed `{first_line}`",
-      }
-    }
-  }
-
-  for part in chosen {
-    io.save(folder.path_of(file_name(part.name)), sheet.render(part, style)) catch cause {
-      fail PartlySaved { cause }
-    }
-  }
-
+  _lock = saving.save(chosen, style, arranged, folder, score_path)
   warn_of_stale_parts(chosen, arranged, folder)
 }
 
@@ -193,7 +145,7 @@ fn run(options: Options) -> Outcome {
   style: Style = if options.short { :short } else { :long }
   if options.out is some(folder) {
     score_path = options.file?.path() else panic("--out needs a SCORE")
-    save_parts(chosen, style, arranged, Folder { path: folder.path() }, score_path)
+    save_and_warn(chosen, style, arranged, Folder { path: folder.path() }, score_path)
   } else {
     io.with_stdout(add => add(chosen.map(part => sheet.render(part, style)).join("\n\n")))
   }
@@ -214,6 +166,7 @@ fn main() -> u8 {
         report_at(options, mistake.place, mistake.message)
         Outcome.mistake_in_score
       }
+      UnknownPlayer(unknown) => cannot_run(unknown.message)
       Refusal(refusal) => cannot_run(refusal.message)
       PartlySaved(partly) => {
         cannot_run("{partly.cause.unquoted()}; the folder may have old and new parts mixed")
