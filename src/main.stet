@@ -2,12 +2,13 @@
 import cli
 import io
 import unicode
-import ./folder { Folder, file_name }
+import ./folder { Folder }
 import ./parts { Part }
 import ./saving { PartlySaved, Refusal }
 import ./score
 import ./sheet { Style }
 import ./source { Mistake, Place }
+import ./stale_parts
 
 // Turns a score in scale-degree shorthand into a text part for each player.
 data Options {
@@ -56,62 +57,23 @@ fn save_and_warn(chosen: [Part], style: Style, arranged: [Part], folder: Folder,
   // Once a part may have been saved, a failure says so.
   claim if fails and not fails PartlySaved(_) { io.save never called }
 
+  // The lock is kept, so that no other run changes the folder while it's searched.
   _lock = saving.save(chosen, style, arranged, folder, score_path)
   warn_of_stale_parts(chosen, arranged, folder)
 }
 
-// Names each other part of this cue in the folder that no longer matches the score.
 fn warn_of_stale_parts(saved: [Part], arranged: [Part], folder: Folder) {
   claim succeeds
   claim never uses files except [files.read]
 
-  names = io.list_names(folder.path) catch error {
+  names = stale_parts.find(saved, arranged, folder) catch error {
     io.print_error("parts: couldn't look for old parts: {error.unquoted()}")
     return
   }
 
-  listed = Set.of(names)
-  just_saved = Set.of(saved.map(part => file_name(part.name)))
-  var indexes = Map<Text, Size>()
-  for at, part in arranged { indexes[part.name] = at }
-
   for name in names {
-    if just_saved.has(name) { continue }
-
-    // Nothing is said of a file that can't be read.
-    owner = player_of(folder, name, listed, arranged[0].title) catch _ { continue }
-    player = owner else continue
-    if indexes.get(player) is some(at) {
-      is_current = matches(folder, name, arranged[at]) catch _ { continue }
-      if is_current { continue }
-    }
-
     io.print_error("parts: {folder.path_of(name)} no longer matches the score")
   }
-}
-
-// The player, in the score or not, whose part under this title would replace the file.
-fn player_of(folder: Folder, name: Str, listed: Set<Text>, title: Text?) -> Text? {
-  // The file's name doesn't say which hyphens were slashes, but a part begins with its player's.
-  stem = try name.lower_ascii().strip_suffix(".txt")
-  start = try folder.read_start(name, stem.size)
-  player = try start.into_text()
-  if not score.is_player_name(player) { return none }
-
-  // A disk that ignores case may list the file under another spelling.
-  own_name = file_name(player)
-  has_own_name = own_name == name
-    or (not listed.has(own_name)
-      and io.is_same_file(folder.path_of(own_name), folder.path_of(name)))
-  if has_own_name and folder.has_part(name, sheet.first_line(player, title)) {
-    player
-  } else {
-    none
-  }
-}
-
-fn matches(folder: Folder, name: Str, part: Part) -> Bool {
-  Style.all.any(style => folder.has_text(name, sheet.render(part, style)))
 }
 
 fn report_outliers(options: Options, written: [Part]) -> Outcome {

@@ -1,6 +1,7 @@
 #!/bin/sh
 # However the score and its folder are named, $PROGRAM never saves a part over the score. Nor does
 # it save one over anything else that isn't that part, and a refusal saves no other part either.
+# After a save, it names a stale part, and says nothing of the other things in the folder.
 set -eu
 
 printf 'home D4\nscale 1\ncycle 4\nplayer Oboe\nrange C4 to C6\nplayer Flute\nrange C4 to C7\n' > score
