@@ -9,6 +9,11 @@ import ./scale { Scale, Step }
 import ./shorthand
 import ./source { Line, Mistake }
 
+pub const legend = """
+  A note or a rest (r) lasts one beat, and ~ ties a note to the next.
+  Those in [ ] share one beat, in the fractions shown.
+  """
+
 pub fn named(name: Str) -> Pitch { Pitch.parse(name) else panic("the test misspelled a pitch") }
 
 pub fn step_of(name: Str) -> Step { Step.parse(name) else panic("the test misspelled a step") }

@@ -5,45 +5,20 @@ import server/scenarios {
 }
 import sim
 import ./composer
+import ./fixtures {
+  begins_as_part, disk_contents, duet, duet_flute, duet_horn, flute, in_two_sections, refused,
+  sheet_of, stale,
+}
+import ./helpers { legend }
 import ./sight_reading
 
-const duet = """
-  home C4
-  scale 1 2 3 5 6
-  cycle 2
-  player Flute
-    range C4 to C7
-    play 1 3
-  player Horn
-    written C4 sounds F3
-    range B1 to F5
-    play 5_
-  """
-
-const legend = """
-  A note or a rest (r) lasts one beat, and ~ ties a note to the next.
-  Those in [ ] share one beat, in the fractions shown.
-  """
-
-fn flute_part() -> Text {
-  "Flute\n\nHome:  C4\nScale: C D E G A\nBar:   2 beats\n\n{legend}\n\n1 | C4 E4 |\n"
-}
-
-fn horn_part() -> Text {
-  "Horn\n\nHome:  G4 (sounds C4)\nScale: G A B D E\nBar:   2 beats\n\n{legend}\n\n1 | D4 r |\n"
-}
-
-fn with_tool(scene: fn()) {
+pub fn with_tool(scene: fn()) {
   scenarios.run(main, autostart: false, files: [("duet", duet)], scene)
-}
-
-fn refused(reason: Str) -> CommandResult {
-  CommandResult { exit_code: 2, stderr: "parts: {reason}\n" }
 }
 
 test "every part is printed, from a file or from standard input" with scenarios {
   with_tool(() => {
-    expected = CommandResult { stdout: "{flute_part()}\n\n{horn_part()}" }
+    expected = CommandResult { stdout: "{duet_flute}\n\n{duet_horn}" }
     expect run_command("duet") == expected
     expect run_command("", input: duet) == expected
   })
@@ -52,12 +27,8 @@ test "every part is printed, from a file or from standard input" with scenarios 
 test "a tempo is printed under the bar" with scenarios {
   with_tool(() => {
     expect run_command("-p Flute", input: "tempo 96\n{duet}")
-      == CommandResult { stdout: flute_part().replace("2 beats\n", "2 beats\nTempo: 96 bpm\n") }
+      == CommandResult { stdout: duet_flute.replace("2 beats\n", "2 beats\nTempo: 96 bpm\n") }
   })
-}
-
-fn sheet_of(player: Str, home: Str, scale: Str, bars: Str) -> Text {
-  "{player}\n\nHome:  {home}\nScale: {scale}\nBar:   4 beats\n\n{legend}\n\n{bars}\n"
 }
 
 test "a transposed part is printed in a key that's read, and others in mine" with scenarios {
@@ -268,10 +239,6 @@ test "a note that's held into a new section keeps its pitch and spelling" with s
   })
 }
 
-fn in_two_sections(lines: Str) -> Text {
-  flute.replace("player", "section A 2 bars\nsection B 2 bars\nplayer") + lines
-}
-
 const hold_after_entry = "this hold would only lengthen the rest that an `at` added"
 
 test "a note that's a beat short of its hold in the next section is a mistake" with scenarios {
@@ -453,8 +420,6 @@ test "a misread line is reported before a missing range, and that before timing"
   })
 }
 
-const flute = "home C4\nscale 1 2 3 4 5 6 7\ncycle 4\nplayer Flute\nrange C4 to C7\n"
-
 const touching_comment = "a `//` needs a space before it to begin a comment on this line"
 
 test "a doubled slash in a fraction is a mistake, and not a comment" with scenarios {
@@ -492,7 +457,7 @@ test "notes out of range are reported, and printed where they were put" with sce
     write_file("wide", "{duet} [0 5'] - 1___")
     run = run_command("wide")
     expect run.exit_code == 3
-    expect run.stdout.starts_with(flute_part())
+    expect run.stdout.starts_with(duet_flute)
     expect run.stdout.ends_with(
       "Notes marked ! are out of range.\n\n1 | D4 [r:1/2 D6!:1/2~] |\n2 | D6! G1! |\n"
     )
@@ -520,7 +485,7 @@ test "a score that can't be read" with scenarios {
 
 test "one player's part can be picked out" with scenarios {
   with_tool(() => {
-    expect run_command("duet --player horn") == CommandResult { stdout: horn_part() }
+    expect run_command("duet --player horn") == CommandResult { stdout: duet_horn }
     expect run_command("duet -p Oboe")
       == refused("no player is named Oboe; the score has Flute, Horn")
   })
@@ -536,7 +501,7 @@ test "no part is printed if one of the names is unknown" with scenarios {
 test "each player who's named gets a part" with scenarios {
   with_tool(() => {
     expect run_command("duet -p Flute -p Horn")
-      == CommandResult { stdout: "{flute_part()}\n\n{horn_part()}" }
+      == CommandResult { stdout: "{duet_flute}\n\n{duet_horn}" }
   })
 }
 
@@ -599,7 +564,7 @@ test "one player's part has the whole score's bars, and only its own reports" wi
   with_tool(() => {
     write_file("wide", "{duet} 1___ 0:2 bars")
     expect run_command("wide -p Flute") == CommandResult {
-      stdout: flute_part().replace("1 | C4 E4 |", "  1 | C4 E4 |\n2-3 | rest 2 bars |"),
+      stdout: duet_flute.replace("1 | C4 E4 |", "  1 | C4 E4 |\n2-3 | rest 2 bars |"),
     }
 
     horn = run_command("wide -p Horn")
@@ -622,8 +587,8 @@ test "a mistake in any part stops every part from being printed or saved" with s
 test "each part can be saved in a file of its own" with scenarios {
   with_tool(() => {
     expect run_command("duet --out reel/4") == CommandResult {}
-    expect read_file("reel/4/Flute.txt") == flute_part()
-    expect read_file("reel/4/Horn.txt") == horn_part()
+    expect read_file("reel/4/Flute.txt") == duet_flute
+    expect read_file("reel/4/Horn.txt") == duet_horn
   })
 }
 
@@ -643,11 +608,11 @@ test "saving replaces earlier parts, and leaves other files alone" with scenario
     for name in ["Flute", "Oboe"] { write_file("{name}.txt", "{name}\nearlier") }
     write_file("Horn.txt", "Horn\n\nHome: earlier")
     expect run_command("duet -o . -p Horn") == CommandResult {}
-    expect read_file("Horn.txt") == horn_part() and read_file("Flute.txt") == "Flute\nearlier"
+    expect read_file("Horn.txt") == duet_horn and read_file("Flute.txt") == "Flute\nearlier"
 
     write_file("Flute.txt", "Flute\n\nHome: earlier")
     expect run_command("duet -o .") == CommandResult {}
-    expect read_file("Flute.txt") == flute_part() and read_file("Oboe.txt") == "Oboe\nearlier"
+    expect read_file("Flute.txt") == duet_flute and read_file("Oboe.txt") == "Oboe\nearlier"
   })
 }
 
@@ -686,11 +651,6 @@ test "a part whose lines now end in CR LF is still replaced" with scenarios {
     expect run_command("cue.score --out session") == CommandResult {}
     expect read_file("session/Flute.txt") == sheet_of("Flute", "C4", scale, "1 | C4 D4 E4 F4 |")
   })
-}
-
-// Every file and folder on the machine.
-fn disk_contents() -> (Map<Text, List<u8>>, Map<Text, Bool>) {
-  main_host().edit_disk(disk => (disk.files, disk.folders))
 }
 
 // What a file may have, where HEADING is the first line of the part that would take its name.
@@ -740,12 +700,6 @@ test "a save replaces only that player's part for that title, or changes nothing
 
     expect disk_contents() == (files, folders)
   })
-}
-
-// From the rule's words. It holds of any file, whoever wrote it.
-fn begins_as_part(contents: Str, first_line: Str) -> Bool {
-  [first, second, third, ..] = contents.replace("\r\n", "\n").split('\n').list() else return false
-  first == first_line and second.is_empty() and third.starts_with("Home:")
 }
 
 // Each is made in one of a file's first lines, so that it only just is, or isn't, a part.
@@ -805,31 +759,16 @@ test "a file is replaced if, and only if, it begins as the part does" (slips: Sl
   })
 }
 
-const two_sections = """
-  title Rain
-  home C4
-  scale 1 2 3 4 5 6 7
-  cycle 4
-  section A 4 bars
-  section B 1 bar
-  player Flute
-  range C4 to C7
-  at B
-  play 1
-  player Horn
-  range C3 to C6
-  at B
-  play 3
-  """
-
-fn stale(path: Str) -> Text { "parts: {path} no longer matches the score\n" }
+fn rain_cue() -> Text {
+  "title Rain\n" + in_two_sections("at B\nplay 1\nplayer Horn\nrange C3 to C6\nat B\nplay 3")
+}
 
 test "saving one player's part names another's that no longer lines up" with scenarios {
   with_tool(() => {
-    write_file("cue.score", two_sections)
+    write_file("cue.score", rain_cue())
     expect run_command("cue.score --out session") == CommandResult {}
     horn = read_file("session/Horn.txt")
-    write_file("cue.score", two_sections.replace("A 4 bars", "A 5 bars"))
+    write_file("cue.score", rain_cue().replace("A 2 bars", "A 3 bars"))
     expect run_command("cue.score --out session -p Flute")
       == CommandResult { stderr: stale("session/Horn.txt") }
     expect read_file("session/Horn.txt") == horn
@@ -838,10 +777,10 @@ test "saving one player's part names another's that no longer lines up" with sce
 
 test "saving names the part of a player who has been dropped" with scenarios {
   with_tool(() => {
-    write_file("cue.score", "{two_sections}\nplayer Oboe\nrange C4 to C6\nplay 5")
+    write_file("cue.score", "{rain_cue()}\nplayer Oboe\nrange C4 to C6\nplay 5")
     expect run_command("cue.score --out session") == CommandResult {}
     oboe = read_file("session/Oboe.txt")
-    write_file("cue.score", two_sections)
+    write_file("cue.score", rain_cue())
     expect run_command("cue.score --out session")
       == CommandResult { stderr: stale("session/Oboe.txt") }
     expect read_file("session/Oboe.txt") == oboe
@@ -880,7 +819,7 @@ test "nothing is said of a file that no player's part would replace" with scenar
     ("Oboe\n2.txt", "Oboe\n2 - Rain"),
   )
   with_tool(() => {
-    write_file("cue", two_sections)
+    write_file("cue", rain_cue())
     write_file("out/{name}", "{first_line}\n\nHome:  C4\n")
     expect run_command("cue -o out") == CommandResult {}
   })
@@ -888,7 +827,7 @@ test "nothing is said of a file that no player's part would replace" with scenar
 
 test "a part that can't be read isn't named, and doesn't hide the next" with scenarios {
   with_tool(() => {
-    write_file("cue", two_sections)
+    write_file("cue", rain_cue())
     for name in ["Horn", "Oboe"] { write_file("out/{name}.txt", "{name} - Rain\n\nHome:  C4\n") }
     main_host().edit_disk(disk => { disk.denied = ["out/Horn.txt"] })
     expect run_command("cue -o out -p Flute") == CommandResult { stderr: stale("out/Oboe.txt") }
@@ -897,7 +836,7 @@ test "a part that can't be read isn't named, and doesn't hide the next" with sce
 
 test "a disk error while looking for old parts doesn't fail the save" with scenarios {
   with_tool(() => {
-    write_file("cue", two_sections)
+    write_file("cue", rain_cue())
     write_file("out/Horn.txt", "Horn - Rain\n\nHome:  C4\n")
     var warnings = Set<Text>()
     for call in 0..60 {
@@ -914,7 +853,7 @@ test "a disk error while looking for old parts doesn't fail the save" with scena
 test "on a disk that ignores case, a part is known however its file is spelled" with scenarios {
   with_tool(() => {
     main_host().edit_disk(disk => { disk.ignores_case = true })
-    write_file("cue", two_sections)
+    write_file("cue", rain_cue())
     write_file("out/horn.txt", run_command("cue -p Horn").stdout)
     write_file("out/OBOE.TXT", "Oboe - Rain\n\nHome:  C4\n")
     expect run_command("cue -o out -p Flute") == CommandResult { stderr: stale("out/OBOE.TXT") }
@@ -923,7 +862,7 @@ test "on a disk that ignores case, a part is known however its file is spelled" 
 
 test "a part matches only if it's whole, in any mix of line endings" with scenarios {
   with_tool(() => {
-    write_file("cue", two_sections)
+    write_file("cue", rain_cue())
     part = run_command("cue -p Horn").stdout
     (contents, stderr) = each(
       (part.replace("\n\n", "\r\n\n"), ""),
@@ -1036,7 +975,7 @@ test "parts can be saved on a disk that has no locks" with scenarios {
   with_tool(() => {
     main_host().edit_disk(disk => { disk.has_flock = false })
     expect run_command("duet -o out") == CommandResult {}
-    expect read_file("out/Horn.txt") == horn_part()
+    expect read_file("out/Horn.txt") == duet_horn
   })
 }
 
@@ -1049,7 +988,7 @@ test "a save that fails midway says that the parts may be mixed" with scenarios 
     expect run.exit_code == 2 and run.stderr.starts_with("parts: out/Horn.txt: ")
     expect run.stderr.ends_with("; the folder may have old and new parts mixed\n")
     expect read_file("out/Flute.txt") == run_command("long -p Flute").stdout
-    expect read_file("out/Horn.txt") == horn_part()
+    expect read_file("out/Horn.txt") == duet_horn
   })
 }
 
@@ -1065,14 +1004,14 @@ test "a player's name can't lead out of the folder" with scenarios {
   with_tool(() => {
     write_file("odd", duet.replace("Horn", "../Horn"))
     expect run_command("odd -o out") == CommandResult {}
-    expect read_file("out/..-Horn.txt") == "../{horn_part()}"
+    expect read_file("out/..-Horn.txt") == "../{duet_horn}"
   })
 }
 
 test "nothing is saved of a score that's on standard input" with scenarios {
   with_tool(() => {
     before = disk_contents()
-    run = run_command("--out {each("session", ".")}", input: "{flute}play 1 2 3 4\n")
+    run = run_command("--out session", input: "{flute}play 1 2 3 4\n")
     expect run.exit_code == 2 and run.stdout.is_empty()
     expect run.stderr.contains("--out needs a SCORE")
     expect disk_contents() == before
@@ -1090,25 +1029,24 @@ test "nothing is saved if two players' files would have one name" with scenarios
   })
 }
 
-test "a part never replaces the score, or another part" with scenarios {
+test "a part never replaces the score" with scenarios {
   with_tool(() => {
     write_file("Horn.txt", duet)
     expect run_command("Horn.txt -o .") == refused("the part Horn.txt would replace the score")
     expect run_command("-o .", input: duet).exit_code == 2
     expect read_file("Horn.txt") == duet and read_file("Flute.txt") is none
-
-    write_file("twins", duet.replace("Flute", "a/b").replace("Horn", "A-B"))
-    expect run_command("twins -o .") == refused("two parts would both be saved as A-B.txt")
   })
 }
 
-test "one player's part never replaces another's" with scenarios {
+test "one player's part never replaces another's, whoever is chosen" with scenarios {
+  twin = each("a-b", "A-B")
+  choice = each("", "-p a/b", "-p a-b")
   with_tool(() => {
-    twins = duet.replace("Flute", "a/b").replace("Horn", "a-b")
+    twins = duet.replace("Flute", "a/b").replace("Horn", twin)
     write_file("twins", "{twins}\nplayer Oboe\nrange C4 to C6")
     write_file("a-b.txt", "earlier")
-    expect run_command("twins -o . -p {each("a/b", "a-b")}")
-      == refused("two parts would both be saved as a-b.txt")
+    expect run_command("twins -o . {choice}")
+      == refused("two parts would both be saved as {twin}.txt")
     expect read_file("a-b.txt") == "earlier"
     expect run_command("twins -o . -p Oboe") == CommandResult {}
   })

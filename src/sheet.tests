@@ -1,9 +1,5 @@
+import ./helpers { legend }
 import ./score
-
-const legend = """
-  A note or a rest (r) lasts one beat, and ~ ties a note to the next.
-  Those in [ ] share one beat, in the fractions shown.
-  """
 
 fn sheet_for(melody: Str, cycle: Str = "4", transposition: Str = "", style: Style = :long) -> Text {
   text = """
