@@ -46,7 +46,11 @@ pub type Form {
 
 pub fn Form.new() -> Form { Form { sections: [], bars: Nat.zero(), beats: Nat.zero() } }
 
-pub fn Form.add(edit self, name: Text?, settings: Settings, bars: Nat) {
+pub fn Form.add(edit self, name: Text, settings: Settings, bars: Nat) {
+  @push(name, settings, bars)
+}
+
+fn Form.push(edit self, name: Text?, settings: Settings, bars: Nat) {
   claim @sections
     == old @sections
       + [Section { name, settings, bars, bars_before: old @bars, beats_before: old @beats }]
@@ -58,11 +62,9 @@ pub fn Form.add(edit self, name: Text?, settings: Settings, bars: Nat) {
 
 pub fn Form.without_sections(settings: Settings, bars: Nat) -> Form {
   var form = Form.new()
-  form.add(none, settings, bars)
+  form.push(none, settings, bars)
   form
 }
-
-pub fn Form.has_sections(self) -> Bool { @sections.first()?.name is not none }
 
 pub fn Form.sounding(self, note: Note) -> Pitch {
   spec home = @sections[note.section].settings.home

@@ -5,6 +5,7 @@ import ./fraction { Fraction, whole }
 import ./passage { Passage }
 import ./phrase { Phrase }
 import ./pitch { Pitch }
+import ./plan { Plan }
 import ./scale { Scale, Step }
 import ./shorthand
 import ./source { Line, Mistake }
@@ -25,8 +26,9 @@ pub fn scale_of(steps: Str) -> Scale {
 // Each section is given as its bars, and the beats in each.
 pub fn form_of(sections: [(Size, Size)]) -> Form {
   var form = Form.new()
-  for (bars, beats) in sections {
-    form.add(none, Settings { ..usual_settings(), cycle: Cycle([whole(beats)]) }, whole(bars))
+  for at, (bars, beats) in sections {
+    settings = Settings { ..usual_settings(), cycle: Cycle([whole(beats)]) }
+    form.add("Reel{at + 1}", settings, whole(bars))
   }
 
   form
@@ -45,9 +47,9 @@ pub fn usual_settings() -> Settings {
 
 pub fn passage_of(text: Str) -> Passage {
   var line = Line.new(1, text)
-  form = Form.without_sections(usual_settings(), whole(0))
+  plan = Plan.open_ended(usual_settings())
   phrases = Map<Text, Passage>()
-  shorthand.parse(edit line, shorthand.Context { phrases, section: form.sections.first() })
+  shorthand.parse(edit line, shorthand.Context { phrases, scale: plan.scale_in(0) })
 }
 
 pub fn melody_of(text: Str) -> Phrase { passage_of(text).written_out(usual_settings(), Map()) }

@@ -11,11 +11,18 @@ const max_beats = 2_000_000
 pub type Tally { signs: Nat, players: Size, beats: Nat }
   claim @signs.value() <= 2_000_000 and @players * @beats.value() <= 2_000_000
 
-// The beats are those of the sections, or 0 if there are none.
-pub fn Tally.new(beats: Nat) -> Tally {
+// For a score whose parts all last this many beats, whatever is played.
+pub fn Tally.of_fixed_length(beats: Nat) -> Tally {
   claim result.signs.value() == 0 and result.players == 0 and result.beats == beats
 
   Tally { signs: Nat.zero(), players: 0, beats }
+}
+
+// For a score whose parts grow with its lines, by `reach`.
+pub fn Tally.open_ended() -> Tally {
+  claim result.signs.value() == 0 and result.players == 0 and result.beats.value() == 0
+
+  Tally { signs: Nat.zero(), players: 0, beats: Nat.zero() }
 }
 
 pub fn allows_one_part_of(beats: Nat) -> Bool {
@@ -48,7 +55,7 @@ pub fn Tally.add_player(edit self, place: Place) {
   @players += 1
 }
 
-// In a score with no sections, one of the parts now lasts this many beats.
+// One of the parts now lasts this many beats.
 pub fn Tally.reach(edit self, length: Fraction, cycle: Cycle, place: Place) {
   spec bars = length.numerator.value().ceil_div(cycle.bar_ticks(length.denominator))
   spec longest = max((old @beats).value(), bars * cycle.beats.value())

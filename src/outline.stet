@@ -1,27 +1,16 @@
 // Reads the top of a score: its title, its settings and its sections.
-import big { Nat }
 import unicode
 import ./cycle { Cycle }
-import ./form { Form, Settings, Tempo }
+import ./form { Settings, Tempo }
 import ./fraction { Positive }
 import ./limits
 import ./pitch { Pitch }
+import ./plan { Listing, Plan }
 import ./scale { Scale, Step }
 import ./shorthand
 import ./source { Line, Place, Token }
 
-// If the score lists no sections, the form is one with no name and, as yet, no bars.
-pub type Outline {
-  pub readonly title: Text?,
-  pub readonly form: Form = Form.new(),
-  indexes: Map<Text, Size> = Map(),  // Of the sections, by keys that ignore the names' case.
-}
-
-pub fn Outline.find_section(self, name: Token) -> Size {
-  if not name.is_letters_and_digits() { fail name.unexpected("a section's name") }
-  @indexes.get(unicode.name_key(name.text))
-    else fail name.place.mistake("the score has no section named {name.text}")
-}
+pub data Outline { title: Text?, plan: Plan }
 
 // Leaves the lines from the first phrase or player on.
 pub fn parse(edit lines: Deque<Line>, end: Place) -> Outline {
@@ -39,31 +28,27 @@ pub fn parse(edit lines: Deque<Line>, end: Place) -> Outline {
   }
 
   settings = given.in_full(lines.first()?.place() else end)
-  if not begins_section(lines) {
-    return Outline { title, form: Form.without_sections(settings, Nat.zero()) }
-  }
-
-  var outline = Outline { title }
-  outline.parse_sections(edit lines, settings)
-  outline
+  if not begins_section(lines) { return Outline { title, plan: :open_ended(settings) } }
+  Outline { title, plan: :sections(parse_sections(edit lines, settings)) }
 }
 
 fn begins_section(lines: Deque<Line>) -> Bool {
   lines.first() is some(line) and line.peek().text == "section"
 }
 
-fn Outline.parse_sections(edit self, edit lines: Deque<Line>, take settings: Settings) {
+fn parse_sections(edit lines: Deque<Line>, take settings: Settings) -> Listing {
+  var listing = Listing {}
   while begins_section(lines) {
     var line = lines.pop_front() else panic("there's a first line")
     line.expect_token("section")
     name = line.next()
     if not name.is_letters_and_digits() { fail name.unexpected("a name of letters and digits") }
     key = unicode.name_key(name.text)
-    if @indexes.has(key) {
+    if listing.indexes.has(key) {
       fail name.place.mistake("there's already a section named {name.text}")
     }
 
-    @indexes[key] = @form.sections.size
+    listing.indexes[key] = listing.form.sections.size
 
     bars = shorthand.parse_positive(edit line)
     if not line.eat("bars") and not line.eat("bar") {
@@ -75,8 +60,10 @@ fn Outline.parse_sections(edit self, edit lines: Deque<Line>, take settings: Set
 
     // Once the first player is sure to be refused, the other sections are only read. Each might
     // otherwise copy a huge cycle.
-    if limits.allows_one_part_of(@form.beats) { @form.add(name.text, settings, bars) }
+    if limits.allows_one_part_of(listing.form.beats) { listing.form.add(name.text, settings, bars) }
   }
+
+  listing
 }
 
 // Reads the settings that one section gives.

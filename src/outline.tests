@@ -22,7 +22,7 @@ test "a section's settings last until they're changed again" {
     section B2 3 bar
       home F4
     """
-  summaries = outline_of(lines).form.sections.map(section => {
+  summaries = outline_of(lines).plan.into_form([]).sections.map(section => {
     Settings { home, scale, cycle, tempo } = section.settings
     "{section.name else ""} {section.bars}: {home}, {scale.intervals.size}, {cycle}, {tempo else 0}"
   })

@@ -6,7 +6,8 @@ import ./instrument { Instrument }
 import ./outliers { Outlier, notes_outside }
 import ./phrase { Note }
 import ./pitch { Pitch, piano_key, staff_position }
-import ./score { Player, Score }
+import ./player { Player }
+import ./score { Score }
 import ./source { Mistake }
 import ./timeline { Timeline, is_first_mistimed, keeps_time, meaning, with_silence }
 
@@ -109,14 +110,10 @@ pub fn arrange(score: Score) -> List<Part> {
 
 fn Part.new(player: Player, score: Score, take timeline: Timeline) -> Part {
   proved require timeline.lays_out(player.melody)
-  proved require score.form.has_sections() or player.ends_within(score.form)
+  proved require player.ends_within(score.form)
   claim result.is_faithful_to(player, score)
 
   form = score.form
-  if form.has_sections() and timeline.ticks.compare(form.beats.mul(timeline.ticks_per_beat)) > 0 {
-    panic("a melody ends within the score's last bar")
-  }
-
   timeline.fill_to(form.beats)
   Part {
     name: player.name,

@@ -1,5 +1,5 @@
 // Follows a player through the sections, as the score's lines are read.
-import ./form { Form }
+import ./form { Form, Section }
 import ./fraction { Fraction, Positive, whole }
 import ./source { Mistake, Place }
 
@@ -8,19 +8,24 @@ pub type Progress { pub readonly section: Size, pub readonly beats: Fraction }
 
 pub fn Progress.new() -> Progress { Progress { section: 0, beats: Fraction.of_whole(0) } }
 
-// A section with no name has no end to run past, since it's made to fit the longest part.
-pub fn Progress.play(edit self, length: Fraction, form: Form, place: Place) {
+pub fn Progress.advance(edit self, length: Fraction) {
+  claim @section == old @section and @beats.is_sum_of(old @beats, length)
+
+  @beats = @beats.plus(length)
+}
+
+// Fails if that takes the player past the end of the section.
+pub fn Progress.advance_within(edit self, length: Fraction, form: Form, place: Place) {
   claim @section == old @section and @beats.is_sum_of(old @beats, length)
   claim if form.sections.get(@section) is some(section) {
     end = section.beats_before.value() + section.beats()
-    fails
-      == (section.name is not none and @beats.numerator.value() > end * @beats.denominator.value())
+    fails == (@beats.numerator.value() > end * @beats.denominator.value())
   }
 
-  @beats = @beats.plus(length)
+  @advance(length)
   section = form.sections[@section]
-  name = section.name else return
   if @beats.excess_over(section.end()) is some(excess) {
+    name = name_of(section)
     fail place.mistake("this line runs {in_beats(excess)} past the end of section {name}")
   }
 }
@@ -41,7 +46,7 @@ pub fn Progress.enter(edit self, form: Form, index: Size, bar: Positive, place: 
   }
 
   section = form.sections[index]
-  name = section.name else panic("a section is entered by its name")
+  name = name_of(section)
   if bar.compare(section.bars) > 0 {
     fail place.mistake("section {name} has no bar {bar}; its last is bar {section.bars}")
   }
@@ -58,6 +63,8 @@ pub fn Progress.enter(edit self, form: Form, index: Size, bar: Positive, place: 
   @beats = Fraction { numerator: start, denominator: whole(1) }
   rest
 }
+
+fn name_of(section: Section) -> Str { section.name else panic("a listed section has a name") }
 
 fn in_beats(length: Fraction) -> Text {
   if length.numerator.compare(length.denominator) > 0 { "{length} beats" } else { "{length} beat" }

@@ -1,8 +1,6 @@
 // Reads a score: its outline, and then its phrases and players, with one statement on each line.
-import big { Nat }
 import unicode
-import ./cycle { Cycle }
-import ./form { Form, Settings }
+import ./form { Form }
 import ./fraction { whole }
 import ./instrument { Instrument, Range, Transposition }
 import ./limits { Tally }
@@ -10,68 +8,28 @@ import ./outline { Outline, parse_pitch, set_once }
 import ./passage { Passage }
 import ./phrase { Phrase, end_to_end, is_same_music }
 import ./pitch { piano_key }
+import ./plan { Plan }
+import ./player { Player }
 import ./plays { Play }
 import ./progress { Progress }
 import ./shorthand { Context }
 import ./source { Line, Mistake, Place, Token }
-
-pub data Player { name: Text, instrument: Instrument, melody: Phrase }
-
-// The melody doesn't outlast the form's last bar.
-pub spec fn Player.ends_within(self, form: Form) -> Bool {
-  phrase.total_ticks(@melody.events) <= form.beats.value() * @melody.ticks_per_beat.value()
-}
 
 pub type Score {
   pub readonly title: Text?,
   pub readonly form: Frozen<Form>,
   pub readonly players: List<Player>,
 }
-  // With sections, this rests on how the lines were measured, so each part checks it instead.
-  claim @form.has_sections() or every player in @players { player.ends_within(@form) }
+  claim every player in @players { player.ends_within(@form) }
 
 pub fn parse(text: Str) -> Score {
   var lines = source.statements(text)
   end = lines.last()?.place() else Place { line: 1, column: 1 }
-  top = outline.parse(edit lines, end)
-  players = parse_players(edit lines, top)
+  Outline { title, plan } = outline.parse(edit lines, end)
+  players = parse_players(edit lines, plan)
   if players.is_empty() { fail end.mistake("the score has no `player`") }
 
-  form = top.form
-  fitted = if form.has_sections() { form } else { form_to_fit(players, form.sections[0].settings) }
-  Score { title: top.title, form: Frozen.of(fitted), players }
-}
-
-// Counts a bar that's only begun.
-spec fn bars_for(player: Player, cycle: Cycle) -> Int {
-  phrase.total_ticks(player.melody.events).ceil_div(cycle.bar_ticks(player.melody.ticks_per_beat))
-}
-
-// The longest melody needs just this many bars.
-spec fn is_longest(count: Int, players: [Player], cycle: Cycle) -> Bool {
-  (every player in players { bars_for(player, cycle) <= count })
-    and (count == 0 or any player in players { bars_for(player, cycle) == count })
-}
-
-fn form_to_fit(players: [Player], settings: Settings) -> Form {
-  claim result.sections.size == 1 and result.sections[0].settings == settings
-  claim is_longest(result.bars.value(), players, settings.cycle)
-  claim not result.has_sections() and every player in players { player.ends_within(result) }
-
-  var longest = Nat.zero()
-  for at, player in players {
-    invariant is_longest(longest.value(), players[..at], settings.cycle)
-
-    needed = settings.cycle.bar_count(player.melody.ticks(), player.melody.ticks_per_beat)
-    if needed.compare(longest) > 0 { longest = needed }
-  }
-
-  prove every player in players {
-    phrase.total_ticks(player.melody.events)
-      <= longest.value() * settings.cycle.bar_ticks(player.melody.ticks_per_beat)
-  }
-
-  Form.without_sections(settings, longest)
+  Score { title, form: Frozen.of(plan.into_form(players)), players }
 }
 
 // A player whose lines are still being read.
@@ -89,17 +47,16 @@ type DeclaredRange = sounding(Range) | written(Range)
 // All the shorthand so far. The lines are in the score's order, so each player's are together.
 type Music { phrases: Map<Text, Passage> = Map(), plays: List<Play> = [] }
 
-fn parse_players(edit lines: Deque<Line>, top: Outline) -> List<Player> {
-  form = top.form
+fn parse_players(edit lines: Deque<Line>, plan: Plan) -> List<Player> {
   var music = Music {}, drafts = List<Draft>(), names = Map<Text, Text>()
-  var tally = Tally.new(form.beats)
+  var tally = plan.new_tally()
   loop {
     var line = lines.pop_front() else break
     keyword = line.next()
     if keyword.text is "phrase" | "play" { line.expect_space_before_comment() }
 
     match keyword.text {
-      "phrase" => music.define_phrase(edit line, form, edit tally)
+      "phrase" => music.define_phrase(edit line, plan, edit tally)
       "player" => drafts.push(begin_player(edit line, edit names, edit tally))
       "written" => set_once(
         edit current(edit drafts, keyword).transposition,
@@ -107,8 +64,8 @@ fn parse_players(edit lines: Deque<Line>, top: Outline) -> List<Player> {
         keyword,
       )
       "range" => set_once(edit current(edit drafts, keyword).range, parse_range(edit line), keyword)
-      "play" => current(edit drafts, keyword).add_play(edit line, edit music, form, edit tally)
-      "at" => current(edit drafts, keyword).add_entry(edit line, edit music, top)
+      "play" => current(edit drafts, keyword).add_play(edit line, edit music, plan, edit tally)
+      "at" => current(edit drafts, keyword).add_entry(edit line, edit music, plan)
       "title" | "home" | "scale" | "cycle" | "tempo" | "section" => {
         fail keyword.place.mistake("`{keyword.text}` has to come before the phrases and players")
       }
@@ -119,11 +76,11 @@ fn parse_players(edit lines: Deque<Line>, top: Outline) -> List<Player> {
   }
 
   // No note is made until the whole score is known to be within its limits.
-  write_out(drafts, music, form)
+  write_out(drafts, music, plan)
 }
 
-fn write_out(drafts: [Draft], take music: Music, form: Form) -> List<Player> {
-  lines = plays.written_out(take music.plays, music.phrases, form)
+fn write_out(drafts: [Draft], take music: Music, plan: Plan) -> List<Player> {
+  lines = plays.written_out(take music.plays, music.phrases, plan)
   var players = List<Player>(), start = 0
   for draft in drafts {
     players.push(draft.finish(lines[start..start + draft.play_count]))
@@ -142,7 +99,7 @@ fn current(drafts: [Draft], keyword: Token) -> edit Draft fails Mistake {
   drafts[drafts.size - 1]
 }
 
-fn Music.define_phrase(edit self, edit line: Line, form: Form, edit tally: Tally) {
+fn Music.define_phrase(edit self, edit line: Line, plan: Plan, edit tally: Tally) {
   name = line.next()
   if not shorthand.is_phrase_name(name.text) {
     fail name.unexpected("a name that starts with a letter, and isn't a step, `bar` or `bars`")
@@ -154,32 +111,27 @@ fn Music.define_phrase(edit self, edit line: Line, form: Form, edit tally: Tally
 
   line.expect_token("=")
   place = line.place()
-
-  // With sections, a phrase's steps are only checked where it's played.
-  section = if form.has_sections() { none } else { form.sections.first() }
-  passage = shorthand.parse(edit line, Context { phrases: @phrases, section })
+  passage =
+    shorthand.parse(edit line, Context { phrases: @phrases, scale: plan.scale_for_phrases() })
   tally.add_signs(passage.extent().signs, place)
   @phrases[name.text] = passage
 }
 
-fn Draft.add_play(edit self, edit line: Line, edit music: Music, form: Form, edit tally: Tally) {
+fn Draft.add_play(edit self, edit line: Line, edit music: Music, plan: Plan, edit tally: Tally) {
   place = line.place()
-  section = form.sections[@progress.section]
-  cycle = section.settings.cycle
-  passage = shorthand.parse(edit line, Context { phrases: music.phrases, section })
-  @progress.play(passage.extent().beats_in(cycle), form, place)
-  tally.add_signs(passage.extent().signs, place)
-  if not form.has_sections() { tally.reach(@progress.beats, cycle, place) }
+  context = Context { phrases: music.phrases, scale: plan.scale_in(@progress.section) }
+  passage = shorthand.parse(edit line, context)
+  plan.count_line(passage.extent(), edit @progress, edit tally, place)
   @append(passage, edit music)
 }
 
 // Reads `Lift` or `Lift bar 3`.
-fn Draft.add_entry(edit self, edit line: Line, edit music: Music, top: Outline) {
+fn Draft.add_entry(edit self, edit line: Line, edit music: Music, plan: Plan) {
   name = line.next()
-  section = top.find_section(name)
+  section = plan.find_section(name)
   bar = if line.eat("bar") { shorthand.parse_positive(edit line) } else { whole(1) }
   line.expect_end()
-  rest = @progress.enter(top.form, section, bar, name.place)
+  rest = @progress.enter(section.form, section.index, bar, name.place)
   if not rest.numerator.is_zero() { @append(Passage.gap(rest), edit music) }
 }
 

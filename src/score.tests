@@ -1,4 +1,6 @@
 import ./composer { Composition }
+import ./cycle { Cycle }
+import ./form { Settings }
 import ./helpers { lengths, mistake_in, named, scale_of }
 import ./model { ratio, total }
 

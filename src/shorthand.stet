@@ -2,14 +2,17 @@
 import big { Nat }
 import system
 import unicode
-import ./form { Section }
 import ./fraction { Fraction, Positive, whole }
 import ./passage { Extent, Instruction, Passage, PlacedStep }
-import ./scale { Step }
+import ./scale { Scale, Step }
 import ./source { Line, Token }
 
-// What the words of a melody refer to. There's no section for a phrase that may be played in any.
-pub data Context { phrases: read Map<Text, Passage>, section: read Section? }
+// The scale that a melody is played in. The name of its section, if any, is for reporting mistakes.
+pub data KnownScale { scale: read Scale, section_name: Str? }
+
+// What the words of a melody refer to. If its scale isn't known yet, its steps are checked wherever
+// it's played.
+pub data Context { phrases: read Map<Text, Passage>, scale: KnownScale? }
 
 // A bracket that hasn't been closed yet, and how many items came before it.
 type OpenGroup { bracket: Token, items_before: Size }
@@ -49,14 +52,14 @@ pub fn parse(edit line: Line, context: Context) -> Passage {
   }
 
   passage.add(:join(items), context.phrases)
-  if context.section is none { passage.list_unchecked_steps(context.phrases) }
+  if context.scale is none { passage.list_unchecked_steps(context.phrases) }
   passage
 }
 
 fn parse_item(token: Token, context: Context) -> Instruction {
   // A step is refused just if it's known to be played in a scale that leaves it out.
   claim if Step.parse(token.text) is some(step) {
-    if context.section is some(section) and section.settings.scale.above_home(step) is none {
+    if context.scale is some(known) and known.scale.above_home(step) is none {
       fails
     } else {
       succeeds and result == :step(PlacedStep { step, place: token.place })
@@ -86,11 +89,11 @@ fn parse_item(token: Token, context: Context) -> Instruction {
 }
 
 fn check_step(placed: PlacedStep, context: Context) {
-  section = context.section else return
-  if section.settings.scale.above_home(placed.step) is not none { return }
+  known = context.scale else return
+  if known.scale.above_home(placed.step) is not none { return }
 
   number = placed.step.number
-  owner = if section.name is some(name) { " of section {name}" } else { "" }
+  owner = if known.section_name is some(name) { " of section {name}" } else { "" }
   advice = "to play it anyway, give it an accidental, as in `n{number}`"
   fail placed.place.mistake("the scale{owner} has no step {number}; {advice}")
 }
