@@ -52,7 +52,7 @@ pub fn passage_of(text: Str) -> Passage {
   shorthand.parse(edit line, shorthand.Context { phrases, scale: plan.scale_in(0) })
 }
 
-pub fn melody_of(text: Str) -> Phrase { passage_of(text).written_out(usual_settings(), Map()) }
+pub fn melody_of(text: Str) -> Phrase { passage_of(text).to_phrase(usual_settings(), Map()) }
 
 pub fn mistake_in(action: fn() fails Mistake) -> Text {
   action() catch mistake {

@@ -76,25 +76,25 @@ fn warn_of_stale_parts(saved: [Part], arranged: [Part], folder: Folder) {
   }
 }
 
-fn report_outliers(options: Options, written: [Part]) -> Outcome {
-  claim (result == :done) == every part in written { part.outliers.is_empty() }
+fn report_outliers(options: Options, chosen: [Part]) -> Outcome {
+  claim (result == :done) == every part in chosen { part.outliers.is_empty() }
   claim result is :done | :out_of_range
-  claim report_at.calls.size == written.sum(part => part.outliers.size)
+  claim report_at.calls.size == chosen.sum(part => part.outliers.size)
 
-  for part in written {
+  for part in chosen {
     for outlier in part.outliers {
       report_at(options, outlier.note.place, sheet.describe_outlier(part, outlier))
     }
   }
 
-  if written.all(part => part.outliers.is_empty()) { :done } else { :out_of_range }
+  if chosen.all(part => part.outliers.is_empty()) { :done } else { :out_of_range }
 }
 
 fn run(options: Options) -> Outcome {
   // A run that makes parts always ends with the range reports, which decide its outcome.
   claim if succeeds { last report_outliers returned outcome and outcome == result }
-  claim before report_outliers(_, written) {
-    not options.players.is_empty() or (last parts.arrange returned all and identical(all, written))
+  claim before report_outliers(_, reported) {
+    not options.players.is_empty() or (last parts.arrange returned all and identical(all, reported))
   }
 
   arranged = parts.arrange(score.parse(read_score(options)))

@@ -1,9 +1,9 @@
-// Shorthand that has been read and measured, but not yet written out.
+// Shorthand that has been read and measured, but whose notes haven't been made.
 //
 // A few characters can stand for billions of notes. A passage takes memory for its text and not for
 // those notes, so a score's size can be known before any of them is made.
 //
-// It belongs to no scale or cycle until it's written out, so one phrase can serve in any section.
+// It belongs to no scale or cycle until they're made, so one phrase can serve in any section.
 import big { Nat }
 import ./cycle { Cycle }
 import ./form { Settings }
@@ -46,13 +46,6 @@ pub type Passage {
 }
 
 pub fn Passage.new() -> Passage { Passage {} }
-
-pub fn Passage.gap(beats: Fraction) -> Passage {
-  var passage = Passage.new()
-  passage.add(:sign(:gap), Map())
-  passage.add(:fit(beats), Map())
-  passage
-}
 
 // Of the latest item, which is the whole passage once that has been joined.
 pub fn Passage.extent(self) -> read Extent { @items[@items.size - 1] }
@@ -125,22 +118,22 @@ fn total(items: [Extent]) -> Extent {
   Extent { signs, beats, bars: bars.map(count => Box.of(count)) }
 }
 
-// Adds the phrases that `written_out` will need. It keeps its own stack, so that phrases can name
-// others to any depth.
-pub fn Passage.write_out_phrases(
+// Adds the named phrases that `to_phrase` will need. It keeps its own stack, so that phrases can
+// name others to any depth.
+pub fn Passage.cache_named_phrases(
   self,
   named: Map<Text, Passage>,
   settings: Settings,
-  edit phrases: Map<Text, Phrase>,
+  edit cache: Map<Text, Phrase>,
 ) {
-  var pending = @names_missing_from(phrases)
+  var pending = @names_missing_from(cache)
   loop {
     name = pending.pop() else return
-    if phrases.has(name) { continue }
+    if cache.has(name) { continue }
 
-    missing = named[name].names_missing_from(phrases)
+    missing = named[name].names_missing_from(cache)
     if missing.is_empty() {
-      phrases[name] = named[name].written_out(settings, phrases)
+      cache[name] = named[name].to_phrase(settings, cache)
     } else {
       pending.push(name)
       pending.append(missing)
@@ -148,23 +141,23 @@ pub fn Passage.write_out_phrases(
   }
 }
 
-fn Passage.names_missing_from(self, phrases: Map<Text, Phrase>) -> List<Text> {
+fn Passage.names_missing_from(self, cache: Map<Text, Phrase>) -> List<Text> {
   var names = List<Text>()
   for instruction in @instructions {
-    if instruction is :named(name) and not phrases.has(name) { names.push(name) }
+    if instruction is :named(name) and not cache.has(name) { names.push(name) }
   }
 
   names
 }
 
 // Makes every note, so it's only for a passage that's known to fit in memory, and in the scale.
-pub fn Passage.written_out(self, settings: Settings, phrases: Map<Text, Phrase>) -> Phrase {
+pub fn Passage.to_phrase(self, settings: Settings, cache: Map<Text, Phrase>) -> Phrase {
   var items = List<Phrase>()
   for instruction in @instructions {
     item = match instruction {
       :step(placed) => Phrase.single(:note(placed.note_in(settings.scale)))
       :sign(sign) => Phrase.single(sign)
-      :named(name) => phrases[name]
+      :named(name) => cache[name]
       :join(count) => phrase.joined(items.split_off(items.size - count))
       :shift(octaves) => {
         var shifted = pop_item(edit items)

@@ -22,12 +22,12 @@ test "its bars are those of the cycle that it's played in" {
     each((3, "3", "3/4 1/4 3/4 1/4 3/4 1/4"), (7, "5", "7/4 1/4 7/4 1/4 7/8 1/8"))
   settings = Settings { ..usual_settings(), cycle: Cycle([whole(beats)]) }
   expect "{passage.extent().beats_in(settings.cycle)}" == total
-  expect lengths(passage.written_out(settings, Map())) == expected
+  expect lengths(passage.to_phrase(settings, Map())) == expected
 }
 
 test "its bare steps are those of the scale that it's played in" {
   settings = Settings { ..usual_settings(), scale: scale_of("1 3") }
-  semitones = passage_of("3 b3 3'").written_out(settings, Map()).events.filter_map(event => {
+  semitones = passage_of("3 b3 3'").to_phrase(settings, Map()).events.filter_map(event => {
     if event.sign is :note(note) { some(note.above_home.semitones) } else { none }
   })
 

@@ -10,8 +10,8 @@ import ./phrase { Phrase, end_to_end, is_same_music }
 import ./pitch { piano_key }
 import ./plan { Plan }
 import ./player { Player }
-import ./plays { Play }
 import ./progress { Progress }
+import ./segments { Play, Segment }
 import ./shorthand { Context }
 import ./source { Line, Mistake, Place, Token }
 
@@ -38,17 +38,14 @@ type Draft {
   place: Place,
   transposition: Transposition? = none,
   range: DeclaredRange? = none,
-  play_count: Size = 0,
+  segments: List<Segment> = [],
   progress: Progress = Progress.new(),
 }
 
 type DeclaredRange = sounding(Range) | written(Range)
 
-// All the shorthand so far. The lines are in the score's order, so each player's are together.
-type Music { phrases: Map<Text, Passage> = Map(), plays: List<Play> = [] }
-
 fn parse_players(edit lines: Deque<Line>, plan: Plan) -> List<Player> {
-  var music = Music {}, drafts = List<Draft>(), names = Map<Text, Text>()
+  var phrases = Map<Text, Passage>(), drafts = List<Draft>(), names = Map<Text, Text>()
   var tally = plan.new_tally()
   loop {
     var line = lines.pop_front() else break
@@ -56,7 +53,7 @@ fn parse_players(edit lines: Deque<Line>, plan: Plan) -> List<Player> {
     if keyword.text is "phrase" | "play" { line.expect_space_before_comment() }
 
     match keyword.text {
-      "phrase" => music.define_phrase(edit line, plan, edit tally)
+      "phrase" => define_phrase(edit line, edit phrases, plan, edit tally)
       "player" => drafts.push(begin_player(edit line, edit names, edit tally))
       "written" => set_once(
         edit current(edit drafts, keyword).transposition,
@@ -64,8 +61,8 @@ fn parse_players(edit lines: Deque<Line>, plan: Plan) -> List<Player> {
         keyword,
       )
       "range" => set_once(edit current(edit drafts, keyword).range, parse_range(edit line), keyword)
-      "play" => current(edit drafts, keyword).add_play(edit line, edit music, plan, edit tally)
-      "at" => current(edit drafts, keyword).add_entry(edit line, edit music, plan)
+      "play" => current(edit drafts, keyword).add_play(edit line, phrases, plan, edit tally)
+      "at" => current(edit drafts, keyword).add_entry(edit line, plan)
       "title" | "home" | "scale" | "cycle" | "tempo" | "section" => {
         fail keyword.place.mistake("`{keyword.text}` has to come before the phrases and players")
       }
@@ -76,15 +73,20 @@ fn parse_players(edit lines: Deque<Line>, plan: Plan) -> List<Player> {
   }
 
   // No note is made until the whole score is known to be within its limits.
-  write_out(drafts, music, plan)
+  finish_players(drafts, phrases, plan)
 }
 
-fn write_out(drafts: [Draft], take music: Music, plan: Plan) -> List<Player> {
-  lines = plays.written_out(take music.plays, music.phrases, plan)
-  var players = List<Player>(), start = 0
-  for draft in drafts {
-    players.push(draft.finish(lines[start..start + draft.play_count]))
-    start += draft.play_count
+fn finish_players(
+  take drafts: List<Draft>,
+  phrases: Map<Text, Passage>,
+  plan: Plan,
+) -> List<Player> {
+  var melodies = List<List<Segment>>()
+  for edit draft in drafts { melodies.push(replace(edit draft.segments, [])) }
+
+  var players = List<Player>()
+  for at, made in take segments.make_phrases(melodies, phrases, plan) {
+    players.push(drafts[at].finish(made))
   }
 
   players
@@ -99,45 +101,45 @@ fn current(drafts: [Draft], keyword: Token) -> edit Draft fails Mistake {
   drafts[drafts.size - 1]
 }
 
-fn Music.define_phrase(edit self, edit line: Line, plan: Plan, edit tally: Tally) {
+fn define_phrase(edit line: Line, edit phrases: Map<Text, Passage>, plan: Plan, edit tally: Tally) {
   name = line.next()
   if not shorthand.is_phrase_name(name.text) {
     fail name.unexpected("a name that starts with a letter, and isn't a step, `bar` or `bars`")
   }
 
-  if @phrases.has(name.text) {
+  if phrases.has(name.text) {
     fail name.place.mistake("there's already a phrase named `{name.text}`")
   }
 
   line.expect_token("=")
   place = line.place()
-  passage =
-    shorthand.parse(edit line, Context { phrases: @phrases, scale: plan.scale_for_phrases() })
+  passage = shorthand.parse(edit line, Context { phrases, scale: plan.scale_for_phrases() })
   tally.add_signs(passage.extent().signs, place)
-  @phrases[name.text] = passage
+  phrases[name.text] = passage
 }
 
-fn Draft.add_play(edit self, edit line: Line, edit music: Music, plan: Plan, edit tally: Tally) {
+fn Draft.add_play(
+  edit self,
+  edit line: Line,
+  phrases: Map<Text, Passage>,
+  plan: Plan,
+  edit tally: Tally,
+) {
   place = line.place()
-  context = Context { phrases: music.phrases, scale: plan.scale_in(@progress.section) }
+  context = Context { phrases, scale: plan.scale_in(@progress.section) }
   passage = shorthand.parse(edit line, context)
   plan.count_line(passage.extent(), edit @progress, edit tally, place)
-  @append(passage, edit music)
+  @segments.push(:play(Play { section: @progress.section, passage }))
 }
 
 // Reads `Lift` or `Lift bar 3`.
-fn Draft.add_entry(edit self, edit line: Line, edit music: Music, plan: Plan) {
+fn Draft.add_entry(edit self, edit line: Line, plan: Plan) {
   name = line.next()
   section = plan.find_section(name)
   bar = if line.eat("bar") { shorthand.parse_positive(edit line) } else { whole(1) }
   line.expect_end()
   rest = @progress.enter(section.form, section.index, bar, name.place)
-  if not rest.numerator.is_zero() { @append(Passage.gap(rest), edit music) }
-}
-
-fn Draft.append(edit self, take passage: Passage, edit music: Music) {
-  music.plays.push(Play { section: @progress.section, passage })
-  @play_count += 1
+  if not rest.numerator.is_zero() { @segments.push(:gap(rest)) }
 }
 
 // The names so far are kept by their keys, which ignore case.
@@ -182,7 +184,7 @@ spec fn DeclaredRange.sounds_as(self, range: Range, transposition: Transposition
   }
 }
 
-// The lines are the player's passages, written out.
+// The lines are the phrases that were made of the player's segments.
 fn Draft.finish(self, lines: [Phrase]) -> Player {
   claim succeeds == (@range is not none)
   claim if succeeds { is_same_music(result.melody.timed(), end_to_end(lines)) }
