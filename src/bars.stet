@@ -1,7 +1,7 @@
 // Cuts notes and rests at every beat, and gathers the beats into bars.
 import big { Nat }
+import ./form { Note }
 import ./fraction { Positive }
-import ./phrase { Note }
 
 // A note or a rest at its full length. A rest has no note.
 pub data Sound { note: Note?, ticks: Positive }

@@ -6,6 +6,7 @@ fn note(ticks: Size) -> Sound {
   home = Note {
     above_home: Interval { letters: 0, semitones: 0 },
     place: Place { line: 1, column: 1 },
+    section: 0,
   }
 
   Sound { note: home, ticks: whole(ticks) }

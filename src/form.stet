@@ -2,9 +2,9 @@
 import big { Nat }
 import ./cycle { Cycle, Position }
 import ./fraction { Positive }
-import ./phrase { Note }
-import ./pitch { Pitch, piano_key, staff_position }
+import ./pitch { Interval, Pitch, piano_key, staff_position }
 import ./scale { Scale }
+import ./source { Place }
 
 // In beats a minute.
 pub type Tempo = Int where 1 <= it <= 999
@@ -66,6 +66,9 @@ pub fn Form.without_sections(settings: Settings, bars: Nat) -> Form {
   form
 }
 
+// Its home note is that of the section where it begins, even if it's held into another.
+pub data Note { above_home: Interval, place: Place, section: Size }
+
 pub fn Form.sounding(self, note: Note) -> Pitch {
   spec home = @sections[note.section].settings.home
   claim piano_key(result) == piano_key(home) + note.above_home.semitones
@@ -119,6 +122,27 @@ spec fn Section.ticks_before(self, ticks_per_beat: Positive) -> Int {
 // The last section to have begun after this many ticks.
 spec fn Form.section_at(self, ticks: Int, ticks_per_beat: Positive) -> Int? {
   @sections.find_last_where(section => section.ticks_before(ticks_per_beat) <= ticks)
+}
+
+// The section of a note that begins after this many ticks.
+pub spec fn Form.section_of_note(self, ticks: Int, ticks_per_beat: Positive) -> Size {
+  Size(@section_at(ticks, ticks_per_beat) else 0)
+}
+
+// Finds that section by going on from one that's no later, such as that of the note before.
+pub fn Form.find_section_from(self, earlier: Size, ticks: Nat, ticks_per_beat: Positive) -> Size {
+  proved require earlier <= @section_of_note(ticks.value(), ticks_per_beat)
+  claim result == @section_of_note(ticks.value(), ticks_per_beat)
+
+  var at = earlier
+  while @sections.get(at + 1) is some(next)
+      and next.beats_before.mul(ticks_per_beat).compare(ticks) <= 0 {
+    invariant at <= @section_of_note(ticks.value(), ticks_per_beat)
+
+    at += 1
+  }
+
+  at
 }
 
 pub spec fn Form.is_bar_line(self, ticks: Int, ticks_per_beat: Positive) -> Bool {

@@ -2,10 +2,9 @@
 import big { Nat }
 import ./bars { Heard, intended }
 import ./cycle { Position }
-import ./form { Form }
+import ./form { Form, Note }
 import ./fraction { Positive }
 import ./instrument { Range, Side }
-import ./phrase { Note }
 import ./pitch { piano_key }
 import ./timeline { Timeline }
 

@@ -1,10 +1,10 @@
 // Turns a score into a barred part for each player.
 import ./bars { Bar, beats_in, heard, pieces_in }
-import ./form { Form }
+import ./form { Form, Note }
 import ./fraction { Positive }
 import ./instrument { Instrument }
 import ./outliers { Outlier, notes_outside }
-import ./phrase { Note }
+import ./phrase
 import ./pitch { Pitch, piano_key, staff_position }
 import ./player { Player }
 import ./score { Score }
@@ -61,14 +61,15 @@ pub fn Part.is_in_range(self, note: Note) -> Bool {
 spec fn Part.is_faithful_to(self, player: Player, score: Score) -> Bool {
   ticks = score.form.beats.value() * @ticks_per_beat.value()
   silence = ticks - phrase.total_ticks(player.melody.events)
-  strays = notes_outside(meaning(player.melody.events), score.form, player.instrument.range)
+  meant = meaning(player.melody.events, player.melody.ticks_per_beat, score.form)
+  strays = notes_outside(meant, score.form, player.instrument.range)
   @name == player.name
     and @instrument == player.instrument
     and @title == score.title
     and @form == score.form
     and @ticks_per_beat == player.melody.ticks_per_beat
     and silence >= 0
-    and heard(pieces_in(beats_in(@bars))) == with_silence(meaning(player.melody.events), silence)
+    and heard(pieces_in(beats_in(@bars))) == with_silence(meant, silence)
     and outliers.reports(@outliers, strays, score.form, @ticks_per_beat)
 }
 
@@ -87,8 +88,9 @@ pub fn arrange(score: Score) -> List<Part> {
 
   var timelines = List<Timeline>()
   for at, player in score.players {
-    invariant timelines.size == at
-      and every done in 0..at { timelines[done].lays_out(score.players[done].melody) }
+    invariant timelines.size == at and every done in 0..at {
+      timelines[done].lays_out(score.players[done].melody, score.form)
+    }
 
     timeline = Timeline.new(player.melody, score.form) catch mistake {
       fail mistake.place.mistake("{player.name}: {mistake.message}")
@@ -109,7 +111,7 @@ pub fn arrange(score: Score) -> List<Part> {
 }
 
 fn Part.new(player: Player, score: Score, take timeline: Timeline) -> Part {
-  proved require timeline.lays_out(player.melody)
+  proved require timeline.lays_out(player.melody, score.form)
   proved require player.ends_within(score.form)
   claim result.is_faithful_to(player, score)
 

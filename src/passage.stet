@@ -8,7 +8,7 @@ import big { Nat }
 import ./cycle { Cycle }
 import ./form { Settings }
 import ./fraction { Fraction, whole }
-import ./phrase { Note, Phrase, Sign }
+import ./phrase { Degree, Phrase, Sign }
 import ./scale { Scale, Step }
 import ./source { Place }
 
@@ -155,7 +155,7 @@ pub fn Passage.to_phrase(self, settings: Settings, cache: Map<Text, Phrase>) -> 
   var items = List<Phrase>()
   for instruction in @instructions {
     item = match instruction {
-      :step(placed) => Phrase.single(:note(placed.note_in(settings.scale)))
+      :step(placed) => Phrase.single(:note(placed.degree_in(settings.scale)))
       :sign(sign) => Phrase.single(sign)
       :named(name) => cache[name]
       :join(count) => phrase.joined(items.split_off(items.size - count))
@@ -176,11 +176,11 @@ pub fn Passage.to_phrase(self, settings: Settings, cache: Map<Text, Phrase>) -> 
   pop_item(edit items)
 }
 
-fn PlacedStep.note_in(self, scale: Scale) -> Note {
+fn PlacedStep.degree_in(self, scale: Scale) -> Degree {
   claim scale.above_home(@step) == result.above_home and result.place == @place
 
   above_home = scale.above_home(@step) else panic("the steps were checked as they were read")
-  Note { above_home, place: @place }
+  Degree { above_home, place: @place }
 }
 
 fn fitted(item: Phrase, beats: Fraction) -> Phrase {

@@ -7,11 +7,11 @@ import ./fraction { Fraction, Positive, whole }
 import ./pitch { Interval }
 import ./source { Place }
 
-// The home note is that of the section with this index, even if the note is held into another.
-pub data Note { above_home: Interval, place: Place, section: Size = 0 }
+// A note in a phrase, which may be played over any home note.
+pub data Degree { above_home: Interval, place: Place }
 
 pub type Sign =
-  | note(Note)
+  | note(Degree)
   | rest
   | gap               // The rest that an `at` adds, which no hold may lengthen.
   | hold(Place)       // Lengthens the note or rest before it, even one in another phrase.
@@ -168,7 +168,6 @@ spec fn is_shifted(after: Sign, before: Sign, octaves: Int) -> Bool {
   :note(note) = before else return after == before
   after is :note(moved)
     and moved.place == note.place
-    and moved.section == note.section
     and moved.above_home.semitones == note.above_home.semitones + 12 * octaves
     and moved.above_home.letters == note.above_home.letters + 7 * octaves
 }
@@ -181,22 +180,5 @@ pub fn Phrase.shift_octaves(edit self, octaves: Int) {
 
   for edit event in @events {
     if edit event.sign is :note(note) { note.above_home = note.above_home.plus_octaves(octaves) }
-  }
-}
-
-// A note takes the section's home note. Other signs are left alone.
-spec fn is_moved(after: Sign, before: Sign, section: Size) -> Bool {
-  :note(note) = before else return after == before
-  after == :note(Note { ..note, section })
-}
-
-pub fn Phrase.move_to(edit self, section: Size) {
-  claim @ticks_per_beat == old @ticks_per_beat and @events.size == (old @events).size
-  claim every at, event in old @events {
-    @events[at].ticks == event.ticks and is_moved(@events[at].sign, event.sign, section)
-  }
-
-  for edit event in @events {
-    if edit event.sign is :note(note) { note.section = section }
   }
 }

@@ -14,7 +14,7 @@ pub type Segment =
 pub data Play { section: Size, passage: Passage }
 
 // A `play` line whose notes have yet to be made, and which segment of whose melody it is.
-type Pending { player: Size, at: Size, play: Play }
+type Pending { player: Size, at: Size, passage: Passage }
 
 // Takes each player's segments, and gives a phrase in place of each. They have to fit in memory.
 pub fn make_phrases(
@@ -30,8 +30,8 @@ pub fn make_phrases(
     made.push(List.filled(segments.size, phrase.joined([])))
     for at, segment in take segments {
       match take segment {
-        :play(play) =>
-          groups.get_or_insert(alike[play.section], []).push(Pending { player, at, play })
+        :play(play) => groups.get_or_insert(alike[play.section], [])
+          .push(Pending { player, at, passage: play.passage })
         :gap(beats) => made[player][at] = gap_of(beats)
       }
     }
@@ -43,10 +43,9 @@ pub fn make_phrases(
 
     // Each passage is dropped once its notes are made, which leaves its memory for the next ones.
     for pending in take group {
-      Pending { player, at, play } = take pending
-      play.passage.cache_named_phrases(named, settings, edit cache)
-      made[player][at] = play.passage.to_phrase(settings, cache)
-      made[player][at].move_to(play.section)
+      Pending { player, at, passage } = take pending
+      passage.cache_named_phrases(named, settings, edit cache)
+      made[player][at] = passage.to_phrase(settings, cache)
     }
   }
 

@@ -1,9 +1,9 @@
 // Lays a player's melody out in time, as the notes and silences that are heard.
 import big { Nat }
 import ./bars { Heard, Sound, intended, total_ticks }
-import ./form { Form }
+import ./form { Form, Note }
 import ./fraction { Positive }
-import ./phrase { Event, Note, Phrase }
+import ./phrase { Event, Phrase }
 import ./source { Mistake, Place }
 
 pub type Timeline {
@@ -13,12 +13,18 @@ pub type Timeline {
 }
   claim @ticks.value() == total_ticks(@sounds)
 
-// What some events mean. A hold lengthens the sound before it, and rests in a row are one silence.
-pub spec fn meaning(events: [Event]) -> [Heard] {
+// What some events mean. A note belongs to the section where it begins, a hold lengthens the sound
+// before it, and rests in a row are one silence.
+pub spec fn meaning(events: [Event], ticks_per_beat: Positive, form: Form) -> [Heard] {
   event = events.last() else return []
-  before = meaning(events[..events.size - 1])
+  earlier = events[..events.size - 1]
+  before = meaning(earlier, ticks_per_beat, form)
   match event.sign {
-    :note(note) => before + [Heard { note, ticks: event.ticks.value(), continues: false }]
+    :note(degree) => {
+      section = form.section_of_note(phrase.total_ticks(earlier), ticks_per_beat)
+      note = Note { above_home: degree.above_home, place: degree.place, section }
+      before + [Heard { note, ticks: event.ticks.value(), continues: false }]
+    }
     :rest | :gap => with_silence(before, event.ticks.value())
     :hold(_) => lengthened(before, event.ticks.value())
     :bar_check(_) => before
@@ -36,8 +42,8 @@ pub spec fn with_silence(sounds: [Heard], ticks: Int) -> [Heard] {
   sounds + [Heard { note: none, ticks, continues: false }]
 }
 
-pub spec fn Timeline.lays_out(self, melody: Phrase) -> Bool {
-  intended(@sounds) == meaning(melody.events)
+pub spec fn Timeline.lays_out(self, melody: Phrase, form: Form) -> Bool {
+  intended(@sounds) == meaning(melody.events, melody.ticks_per_beat, form)
     and @ticks.value() == phrase.total_ticks(melody.events)
     and @ticks_per_beat == melody.ticks_per_beat
 }
@@ -78,20 +84,25 @@ pub spec fn is_first_mistimed(place: Place, melody: Phrase, form: Form) -> Bool 
 
 pub fn Timeline.new(melody: Phrase, form: Form) -> Timeline {
   claim succeeds == keeps_time(melody, form)
-  claim if succeeds { result.lays_out(melody) }
+  claim if succeeds { result.lays_out(melody, form) }
   claim if fails Mistake(mistake) { is_first_mistimed(mistake.place, melody, form) }
 
   var timeline = Timeline { sounds: [], ticks: Nat.zero(), ticks_per_beat: melody.ticks_per_beat }
-  var follows_gap = false
+  var follows_gap = false, section: Size = 0
   for at, event in melody.events {
     // The sounds so far are what the events so far mean, though a hold may yet lengthen the last.
-    invariant intended(timeline.sounds) == meaning(melody.events[..at])
+    invariant intended(timeline.sounds) == meaning(melody.events[..at], melody.ticks_per_beat, form)
     invariant timeline.ticks.value() == phrase.total_ticks(melody.events[..at])
     invariant every earlier in 0..at { not is_mistimed(melody, earlier, form) }
     invariant follows_gap == ends_in_gap(melody.events[..at])
+    invariant section <= form.section_of_note(timeline.ticks.value(), melody.ticks_per_beat)
 
     match event.sign {
-      :note(note) => timeline.add(note, event.ticks)
+      :note(degree) => {
+        section = form.find_section_from(section, timeline.ticks, timeline.ticks_per_beat)
+        note = Note { above_home: degree.above_home, place: degree.place, section }
+        timeline.add(note, event.ticks)
+      }
       :rest | :gap => timeline.add_silence(event.ticks)
       :hold(place) => {
         if timeline.sounds.is_empty() {

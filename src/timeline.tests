@@ -26,6 +26,12 @@ test "rests in a row are one silence" {
   expect laid_out("0 - [0 1] 0").outline() == "rest 5/2, note 1/2, rest 1"
 }
 
+test "a note belongs to the section where it begins, however long it's held" {
+  melody = melody_of("1:7/2 2 3:1/2 0:2 4 - 5")
+  timeline = Timeline.new(melody, form_of([(1, 4), (1, 2), (1, 1), (1, 2), (1, 4)]))
+  expect timeline.sounds.filter_map(sound => sound.note?.section) == [0, 0, 1, 3, 4]
+}
+
 test "a hold needs something to hold" {
   expect mistake("| - 1") == "1:3: there's no note or rest before this hold"
 }
