@@ -7,8 +7,8 @@ import ./limits
 import ./pitch { Pitch }
 import ./plan { Listing, Plan }
 import ./scale { Scale, Step }
-import ./shorthand
 import ./source { Line, Place, Token }
+import ./values { parse_pitch, parse_positive, set_once }
 
 pub data Outline { title: Text?, plan: Plan }
 
@@ -50,7 +50,7 @@ fn parse_sections(edit lines: Deque<Line>, take settings: Settings) -> Listing {
 
     listing.indexes[key] = listing.form.sections.size
 
-    bars = shorthand.parse_positive(edit line)
+    bars = parse_positive(edit line)
     if not line.eat("bars") and not line.eat("bar") {
       fail line.peek().unexpected("`bar` or `bars`")
     }
@@ -121,19 +121,6 @@ fn Given.in_full(self, place: Place) -> Settings {
   }
 }
 
-pub fn set_once<T>(edit setting: T?, take value: T, keyword: Token) {
-  if setting is not none {
-    fail keyword.place.mistake("`{keyword.text}` is given twice")
-  }
-
-  setting = value
-}
-
-pub fn parse_pitch(edit line: Line) -> Pitch {
-  token = line.next()
-  Pitch.parse(token.text) else fail token.unexpected("a pitch such as `C4`, `F#3` or `Bb2`")
-}
-
 fn parse_scale(edit line: Line) -> Scale {
   place = line.place()
   var steps = List<Step>()
@@ -150,7 +137,7 @@ fn parse_scale(edit line: Line) -> Scale {
 fn parse_cycle(edit line: Line) -> Cycle {
   var groups = List<Positive>()
   loop {
-    groups.push(shorthand.parse_positive(edit line))
+    groups.push(parse_positive(edit line))
     if not line.eat("+") { return Cycle(groups) }
   }
 }

@@ -4,7 +4,7 @@ import ./form { Form }
 import ./fraction { whole }
 import ./instrument { Instrument, Range, Transposition }
 import ./limits { Tally }
-import ./outline { Outline, parse_pitch, set_once }
+import ./outline { Outline }
 import ./passage { Passage }
 import ./phrase { Phrase, end_to_end, is_same_music }
 import ./pitch { piano_key }
@@ -14,6 +14,7 @@ import ./progress { Progress }
 import ./segments { Play, Segment }
 import ./shorthand { Context }
 import ./source { Line, Mistake, Place, Token }
+import ./values { parse_pitch, parse_positive, set_once }
 
 pub type Score {
   pub readonly title: Text?,
@@ -136,7 +137,7 @@ fn Draft.add_play(
 fn Draft.add_entry(edit self, edit line: Line, plan: Plan) {
   name = line.next()
   section = plan.find_section(name)
-  bar = if line.eat("bar") { shorthand.parse_positive(edit line) } else { whole(1) }
+  bar = if line.eat("bar") { parse_positive(edit line) } else { whole(1) }
   line.expect_end()
   rest = @progress.enter(section.form, section.index, bar, name.place)
   if not rest.numerator.is_zero() { @segments.push(:gap(rest)) }

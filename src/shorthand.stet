@@ -1,11 +1,10 @@
 // Reads a melody in the arranger's shorthand, such as `1 [2 3] (5 - 6)@2 pallavi*2`.
-import big { Nat }
-import system
 import unicode
-import ./fraction { Fraction, Positive, whole }
+import ./fraction { Fraction, whole }
 import ./passage { Extent, Instruction, Passage, PlacedStep }
 import ./scale { Scale, Step }
 import ./source { Line, Token }
+import ./values { parse_positive }
 
 // The scale that a melody is played in. The name of its section, if any, is for reporting mistakes.
 pub data KnownScale { scale: read Scale, section_name: Str? }
@@ -164,13 +163,4 @@ fn parse_fraction(edit line: Line) -> Fraction {
   numerator = parse_positive(edit line)
   if not eat_before_number(edit line, "/") { return Fraction { numerator, denominator: whole(1) } }
   Fraction { numerator, denominator: parse_positive(edit line) }
-}
-
-pub fn parse_positive(edit line: Line) -> Positive {
-  token = line.next()
-  if Nat.parse_decimal(token.text, system.no_limit) is some(number) and not number.is_zero() {
-    return number
-  }
-
-  fail token.unexpected("a whole number above 0")
 }
