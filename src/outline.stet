@@ -3,6 +3,7 @@ import unicode
 import ./cycle { Cycle }
 import ./form { Settings, Tempo }
 import ./fraction { Positive }
+import ./keywords { Block, Keyword, Setting }
 import ./limits
 import ./pitch { Pitch }
 import ./plan { Listing, Plan }
@@ -14,33 +15,20 @@ pub data Outline { title: Text?, plan: Plan }
 
 // Leaves the lines from the first phrase or player on.
 pub fn parse(edit lines: Deque<Line>, end: Place) -> Outline {
-  var title: Text? = none, given = Given {}
-  loop {
-    var line = next_setting(edit lines) else break
-    keyword = line.next()
-    if keyword.text == "title" {
-      set_once(edit title, line.rest("a title"), keyword)
-    } else {
-      given.parse(keyword, edit line, "`title`, {section_keywords}")
-    }
-
-    line.expect_end()
-  }
-
-  settings = given.in_full(lines.first()?.place() else end)
+  given = parse_block(edit lines, :top)
+  (title, settings) = (given.title, given.in_full(lines.first()?.place() else end))
   if not begins_section(lines) { return Outline { title, plan: :open_ended(settings) } }
   Outline { title, plan: :sections(parse_sections(edit lines, settings)) }
 }
 
 fn begins_section(lines: Deque<Line>) -> Bool {
-  lines.first() is some(line) and line.peek().text == "section"
+  lines.first() is some(line) and Keyword.parse(line.peek().text) is some(:section)
 }
 
 fn parse_sections(edit lines: Deque<Line>, take settings: Settings) -> Listing {
   var listing = Listing {}
   while begins_section(lines) {
-    var line = lines.pop_front() else panic("there's a first line")
-    line.expect_token("section")
+    var line = after_keyword(edit lines)
     name = line.next()
     if not name.is_letters_and_digits() { fail name.unexpected("a name of letters and digits") }
     key = unicode.name_key(name.text)
@@ -56,7 +44,7 @@ fn parse_sections(edit lines: Deque<Line>, take settings: Settings) -> Listing {
     }
 
     line.expect_end()
-    parse_changes(edit lines, edit settings)
+    parse_block(edit lines, :section).apply_to(edit settings)
 
     // Once the first player is sure to be refused, the other sections are only read. Each might
     // otherwise copy a huge cycle.
@@ -66,48 +54,54 @@ fn parse_sections(edit lines: Deque<Line>, take settings: Settings) -> Listing {
   listing
 }
 
-// Reads the settings that one section gives.
-fn parse_changes(edit lines: Deque<Line>, edit settings: Settings) {
+// The settings that have been given in one block.
+type Given {
+  title: Text? = none,
+  home: Pitch? = none,
+  scale: Scale? = none,
+  cycle: Cycle? = none,
+  tempo: Tempo? = none,
+}
+
+// Reads settings until a section or the music begins.
+fn parse_block(edit lines: Deque<Line>, block: Block) -> Given {
   var given = Given {}
   loop {
-    var line = next_setting(edit lines) else break
-    keyword = line.next()
-    if keyword.text == "title" {
-      fail keyword.place.mistake("`title` has to come before the sections")
+    word = lines.first()?.peek() else return given
+    keyword = Keyword.parse(word.text) else fail word.unexpected(block.expected_words())
+    :setting(setting) = keyword else return given
+    if not block.allows(setting) {
+      fail word.place.mistake("`{word.text}` has to come before the sections")
     }
 
-    given.parse(keyword, edit line, section_keywords)
+    var line = after_keyword(edit lines)
+    given.parse(setting, word, edit line)
     line.expect_end()
   }
-
-  if given.home is some(home) { settings.home = home }
-  if given.scale is some(scale) { settings.scale = scale }
-  if given.cycle is some(cycle) { settings.cycle = cycle }
-  if given.tempo is some(tempo) { settings.tempo = tempo }
 }
 
-const section_keywords = "`home`, `scale`, `cycle`, `tempo`, `section`, `phrase` or `player`"
-
-fn next_setting(edit lines: Deque<Line>) -> Line? {
-  keyword = (try lines.first()).peek()
-  if keyword.text is "section" | "phrase" | "player" | "written" | "range" | "play" | "at" {
-    return none
-  }
-
-  lines.pop_front()
+// Takes the next line, whose keyword has been looked at.
+fn after_keyword(edit lines: Deque<Line>) -> Line {
+  var line = lines.pop_front() else panic("there's a first line")
+  _ = line.next()
+  line
 }
 
-// The settings that have been given in one place.
-type Given { home: Pitch? = none, scale: Scale? = none, cycle: Cycle? = none, tempo: Tempo? = none }
-
-fn Given.parse(edit self, keyword: Token, edit line: Line, expected: Str) {
-  match keyword.text {
-    "home" => set_once(edit @home, parse_pitch(edit line), keyword)
-    "scale" => set_once(edit @scale, parse_scale(edit line), keyword)
-    "cycle" => set_once(edit @cycle, parse_cycle(edit line), keyword)
-    "tempo" => set_once(edit @tempo, parse_tempo(edit line), keyword)
-    else => fail keyword.unexpected(expected)
+fn Given.parse(edit self, setting: Setting, word: Token, edit line: Line) {
+  match setting {
+    :title => set_once(edit @title, line.rest("a title"), word)
+    :home => set_once(edit @home, parse_pitch(edit line), word)
+    :scale => set_once(edit @scale, parse_scale(edit line), word)
+    :cycle => set_once(edit @cycle, parse_cycle(edit line), word)
+    :tempo => set_once(edit @tempo, parse_tempo(edit line), word)
   }
+}
+
+fn Given.apply_to(take self, edit settings: Settings) {
+  if @home is some(home) { settings.home = home }
+  if @scale is some(scale) { settings.scale = scale }
+  if @cycle is some(cycle) { settings.cycle = cycle }
+  if @tempo is some(tempo) { settings.tempo = tempo }
 }
 
 fn Given.in_full(self, place: Place) -> Settings {

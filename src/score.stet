@@ -3,6 +3,7 @@ import unicode
 import ./form { Form }
 import ./fraction { whole }
 import ./instrument { Instrument, Range, Transposition }
+import ./keywords { Keyword, Music }
 import ./limits { Tally }
 import ./outline { Outline }
 import ./passage { Passage }
@@ -50,24 +51,21 @@ fn parse_players(edit lines: Deque<Line>, plan: Plan) -> List<Player> {
   var tally = plan.new_tally()
   loop {
     var line = lines.pop_front() else break
-    keyword = line.next()
-    if keyword.text is "phrase" | "play" { line.expect_space_before_comment() }
+    word = line.next()
+    keyword = music_keyword(word)
+    if keyword.has_shorthand { line.expect_space_before_comment() }
 
-    match keyword.text {
-      "phrase" => define_phrase(edit line, edit phrases, plan, edit tally)
-      "player" => drafts.push(begin_player(edit line, edit names, edit tally))
-      "written" => set_once(
-        edit current(edit drafts, keyword).transposition,
+    match keyword {
+      :phrase => define_phrase(edit line, edit phrases, plan, edit tally)
+      :player => drafts.push(begin_player(edit line, edit names, edit tally))
+      :written => set_once(
+        edit current(edit drafts, word).transposition,
         parse_transposition(edit line),
-        keyword,
+        word,
       )
-      "range" => set_once(edit current(edit drafts, keyword).range, parse_range(edit line), keyword)
-      "play" => current(edit drafts, keyword).add_play(edit line, phrases, plan, edit tally)
-      "at" => current(edit drafts, keyword).add_entry(edit line, plan)
-      "title" | "home" | "scale" | "cycle" | "tempo" | "section" => {
-        fail keyword.place.mistake("`{keyword.text}` has to come before the phrases and players")
-      }
-      else => fail keyword.unexpected("`phrase`, `player`, `written`, `range`, `play` or `at`")
+      :range => set_once(edit current(edit drafts, word).range, parse_range(edit line), word)
+      :play => current(edit drafts, word).add_play(edit line, phrases, plan, edit tally)
+      :at => current(edit drafts, word).add_entry(edit line, plan)
     }
 
     line.expect_end()
@@ -75,6 +73,13 @@ fn parse_players(edit lines: Deque<Line>, plan: Plan) -> List<Player> {
 
   // No note is made until the whole score is known to be within its limits.
   finish_players(drafts, phrases, plan)
+}
+
+fn music_keyword(word: Token) -> Music {
+  keyword = Keyword.parse(word.text) else fail word.unexpected(keywords.expected_music_words())
+  :music(music) =
+    keyword else fail word.place.mistake("`{word.text}` has to come before the phrases and players")
+  music
 }
 
 fn finish_players(

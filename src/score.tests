@@ -53,6 +53,15 @@ test "each setting is given once, at the top" {
     == "5:1: `home` has to come before the phrases and players"
 }
 
+test "an unknown keyword is met with those that could stand there" {
+  settings = "`home`, `scale`, `cycle`, `tempo`, `section`, `phrase` or `player`"
+  expect mistake("{opening}raga Kalyani") == "4:1: expected `title`, {settings}, but found `raga`"
+  expect mistake("{opening}section A 1 bar\nraga Kalyani")
+    == "5:1: expected {settings}, but found `raga`"
+  expect mistake("{opening}player A\nraga Kalyani")
+    == "5:1: expected `phrase`, `player`, `written`, `range`, `play` or `at`, but found `raga`"
+}
+
 test "mistakes in a setting" {
   expect mistake("home D") == "1:6: expected a pitch such as `C4`, `F#3` or `Bb2`, but found `D`"
   expect mistake("scale 1 3 2") == "1:7: expected steps in rising order, each at most once"
