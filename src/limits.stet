@@ -25,7 +25,8 @@ pub fn Tally.open_ended() -> Tally {
   Tally { signs: Nat.zero(), players: 0, beats: Nat.zero() }
 }
 
-pub fn allows_one_part_of(beats: Nat) -> Bool {
+// Whether the parts may come to this many beats in all.
+pub fn allows_beats(beats: Nat) -> Bool {
   claim result == (beats.value() <= 2_000_000)
 
   beats.compare(whole(max_beats)) <= 0
@@ -69,7 +70,7 @@ pub fn Tally.reach(edit self, length: Fraction, cycle: Cycle, place: Place) {
 }
 
 fn check_beats(players: Size, beats: Nat, place: Place) {
-  if whole(players).mul(beats).compare(whole(max_beats)) > 0 {
+  if not allows_beats(whole(players).mul(beats)) {
     limit = "{max_beats.with_commas()} beats in all"
     fail place.mistake("this takes the parts over their limit of {limit}")
   }

@@ -48,7 +48,7 @@ fn parse_sections(edit lines: Deque<Line>, take settings: Settings) -> Listing {
 
     // Once the first player is sure to be refused, the other sections are only read. Each might
     // otherwise copy a huge cycle.
-    if limits.allows_one_part_of(listing.form.beats) { listing.form.add(name.text, settings, bars) }
+    if limits.allows_beats(listing.form.beats) { listing.form.add(name.text, settings, bars) }
   }
 
   listing

@@ -15,7 +15,14 @@ pub table Style | legend_for_brackets: Str {
 
 const legend_for_notes = "A note or a rest (r) lasts one beat, and ~ ties a note to the next."
 
+// A part begins with its first line, and then these.
+const after_first_line = "\n\n"
+const home_label = "Home:"
+
 pub fn render(part: Part, style: Style) -> Text {
+  // Saving knows a part by its opening, so it would refuse to replace one that began otherwise.
+  claim result.starts_with(opening(first_line(part.name, part.title)))
+
   rows = part.form.sections.map(section => rows_in(part, section))
   width = rows.filter_map(own => own.map(row => bar_numbers(row).size).max()).max() else 0
   var shown = setting_lines(part, 0)
@@ -24,12 +31,17 @@ pub fn render(part: Part, style: Style) -> Text {
     text.add("\n")
     if section.name is some(name) { text.add("== {name} ==\n") }
 
-    settings = setting_lines(part, at)
-    for line in settings {
-      if not shown.has(line) { text.add(line) }
-    }
+    // The heading has the first section's settings. Later ones are compared as this player reads
+    // them, since a new home note also changes the scale's line, and a new scale can respell the
+    // home note.
+    if at > 0 {
+      lines = setting_lines(part, at)
+      for line in lines {
+        if not shown.has(line) { text.add(line) }
+      }
 
-    shown = settings
+      shown = lines
+    }
 
     for row in rows[at] {
       content = row_text(part, row, section.settings.cycle, style)
@@ -52,23 +64,24 @@ pub fn first_line(player: Str, title: Text?) -> Text {
   if title is some(cue) { "{player} - {cue}" } else { player }
 }
 
-// What every part with this first line begins with, whatever its music.
-pub fn opening(first_line: Str) -> Text { "{first_line}\n\nHome:" }
+// What every part with this first line begins with, whatever its music. If this changes, saving
+// will no longer know the parts that were saved before.
+pub fn opening(first_line: Str) -> Text { "{first_line}{after_first_line}{home_label}" }
 
 fn heading(part: Part, settings: [Text], style: Style) -> Text {
   legend = "{legend_for_notes}\n{style.legend_for_brackets}"
   warning = if part.outliers.is_empty() { "" } else { "Notes marked ! are out of range.\n" }
-  "{first_line(part.name, part.title)}\n\n{settings.join("")}\n{legend}\n{warning}"
+  "{first_line(part.name, part.title)}{after_first_line}{settings.join("")}\n{legend}\n{warning}"
 }
 
-// A section's settings as this player reads them.
+// A section's settings as this player reads them. The home note comes first, as `opening` expects.
 fn setting_lines(part: Part, section: Size) -> List<Text> {
   settings = part.form.sections[section].settings
   home = part.written_homes[section]
   sounding = if home == settings.home { "" } else { " (sounds {settings.home})" }
   scale = settings.scale.intervals.map(step => home.raised_by(step).note_name())
   var lines: List<Text> = [
-    "Home:  {home}{sounding}\n",
+    "{home_label}  {home}{sounding}\n",
     "Scale: {scale.join(" ")}\n",
     "Bar:   {settings.cycle}\n",
   ]
