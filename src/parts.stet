@@ -100,11 +100,11 @@ pub fn arrange(score: Score) -> List<Part> {
   }
 
   var parts = List<Part>()
-  for at, player in score.players {
+  for at, timeline in take timelines {
     invariant parts.size == at
       and every done in 0..at { parts[done].is_faithful_to(score.players[done], score) }
 
-    parts.push(Part.new(player, score, timelines[at]))
+    parts.push(Part.new(score.players[at], score, timeline))
   }
 
   parts
