@@ -72,26 +72,27 @@ fn parse_players(edit lines: Deque<Line>, plan: Plan) -> List<Player> {
   }
 
   // No note is made until the whole score is known to be within its limits.
-  finish_players(drafts, phrases, plan)
+  finish_players(edit drafts, phrases, plan)
 }
 
 fn music_keyword(word: Token) -> Music {
   keyword = Keyword.parse(word.text) else fail word.unexpected(keywords.expected_music_words())
-  :music(music) =
-    keyword else fail word.place.mistake("`{word.text}` has to come before the phrases and players")
-  music
+  if keyword is :music(music) { return music }
+  fail word.place.mistake("`{word.text}` has to come before the phrases and players")
 }
 
 fn finish_players(
-  take drafts: List<Draft>,
+  edit drafts: List<Draft>,
   phrases: Map<Text, Passage>,
   plan: Plan,
 ) -> List<Player> {
   var melodies = List<List<Segment>>()
+  melodies.reserve(drafts.size)
   for edit draft in drafts { melodies.push(replace(edit draft.segments, [])) }
 
   var players = List<Player>()
-  for at, made in take segments.make_phrases(melodies, phrases, plan) {
+  players.reserve(drafts.size)
+  for at, made in segments.make_phrases(melodies, phrases, plan) {
     players.push(drafts[at].finish(made))
   }
 
@@ -135,6 +136,9 @@ fn Draft.add_play(
   context = Context { phrases, scale: plan.scale_in(@progress.section) }
   passage = shorthand.parse(edit line, context)
   plan.count_line(passage.extent(), edit @progress, edit tally, place)
+
+  // A huge score may have a great many players of one line each, whose spare room would add up.
+  if @segments.is_empty() { @segments.reserve(1) }
   @segments.push(:play(Play { section: @progress.section, passage }))
 }
 
