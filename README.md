@@ -1,46 +1,16 @@
 # parts
 
-Turns an arranger's scale-degree shorthand into a barred text part for each player, with Western
-note names, rests and ties. Lengths are exact fractions, however deeply the changes of speed nest.
+`parts` is a command for an arranger who writes melodies as steps above a home note, and whose
+players read Western note names. It reads a score in that shorthand, and prints a barred text part
+for each player, transposed for the instrument, with rests, ties and counts of silent bars. Lengths
+are exact fractions, however deeply the changes of speed nest.
 
-Build it with `stet release -o out/parts`, and then:
+The arithmetic of lengths, bars, ties, pitches and ranges is proved. Reading the score, laying out
+the page and saving files are only tested. [The last section](#whats-proved-and-whats-tested) says more.
 
-    out/parts examples/rain.score                    # prints every part
-    out/parts examples/rain.score --player Flute     # prints one
-    out/parts examples/rain.score --out tmp/session  # saves each as PLAYER.txt in that folder
-    out/parts examples/rain.score --short            # leaves out the fractions of equal shares
+## Making a part
 
-With no file, it reads standard input. Repeat `--player`, or `-p`, for several players: each one's
-part is made once, in the score's order, and only their notes out of range are reported. If any name
-is unknown, nothing is made. A second `--out` is refused.
-
-`--out` replaces a file only if it begins as the new part does: with exactly its first line, which
-has the player and the title, then an empty line, and then `Home:`. Lines may end in LF or CR LF. If
-anything else has the name of a part that's to be saved, it names that and saves nothing. **Lines
-that you add by hand to a saved part are lost when it's replaced.** **Two cues with the same title,
-or with none, can't be told apart,** so one replaces the other's parts: give each cue its own title.
-If saving fails midway, as on a full disk, the message says that the folder may have old and new
-parts mixed.
-
-After a save, each other part of this cue in the folder that no longer matches the score is named on
-standard error, in order of file name and before any range reports:
-
-    parts: tmp/session/Horn.txt no longer matches the score
-
-That's any file that saving would replace for some player under this title, even one who has been
-dropped or renamed, unless it's exactly what the score now gives, long or short, in LF or CR LF.
-Files that can't be read are passed over. It's only a warning: those files and the exit code don't
-change.
-
-`--short` makes a busy bar narrower. Notes and rests that share a beat equally are printed without
-their fractions, so `[D3:1/2 A2:1/2]` becomes `[D3 A2]`, and the legend says just `Those in [ ] share
-one beat.` **A beat that's shared unequally keeps its fractions,** as in `[D6:2/3 C#6:1/3~]`, since a
-player would otherwise read it as equal. Nothing else changes, and a short part and a long one are
-saved under the same name, so either replaces the other.
-
-## A score
-
-This is examples/rain.score:
+This score is examples/rain.score:
 
     title First Rain, cue 4
     home D4
@@ -61,7 +31,12 @@ This is examples/rain.score:
       play 0:14 bars
       play 0:6 5_:3/2 [6_ 7_]@2 1:6 |
 
-and this is the flute's part:
+From the top of the project, build the command, and ask it for the flute's part:
+
+    stet release -o out/parts
+    out/parts examples/rain.score --player Flute
+
+It prints this:
 
     Flute - First Rain, cue 4
 
@@ -78,6 +53,13 @@ and this is the flute's part:
     4-15 | rest 12 bars |
       16 | F#5~ F#5 [G#5:1/2 A5:1/2] ; C#6~ C#6 ; B5 A5 |
 
+A note is split at every beat, so one of two beats is two tied pieces. Every part is filled with
+rests until the longest one's last bar is complete.
+
+Leave out `--player` to print every part, or add `--out tmp/session` to save each in a file there.
+
+## A score
+
 | Line | Meaning |
 |-|-|
 | `title …` | Optional. It's printed on each part. |
@@ -91,8 +73,36 @@ and this is the flute's part:
 | `range C4 to C7` | Its lowest and highest notes as they sound, or, with `written` after them, as they're read. |
 | `play …` | Adds shorthand to the end of the part. Use as many of these as you like. |
 
-The first five go at the top, and `//` begins a comment. On a `play` or `phrase` line it needs white
-space before it, so `1:3//2`, a slip for `1:3/2`, is a mistake.
+The first five go at the top, and every player needs a range. A comment begins with `//`. On a `play`
+or `phrase` line that needs white space before it, so `1:3//2`, a slip for `1:3/2`, is a mistake.
+
+A part keeps the arranger's spelling if its instrument doesn't transpose, or does so only by octaves.
+
+## The shorthand
+
+Put a space between items. A step, a rest or a hold lasts one beat until its speed is changed.
+A bare step that the scale leaves out is a mistake, but one with an accidental is always played.
+
+| Write | For |
+|-|-|
+| `1` to `7` | A step of the scale |
+| `b3`, `n3`, `#4`, `bb7`, `##4` | A step counted from the major scale, whatever yours is. `b3` is always a minor third. |
+| `0` | A rest |
+| `-` or `,` | Holding the note before it |
+| `pallavi` | A phrase that you've named |
+| `(1 2 3)` | A group |
+| `[1 2 3]` | A group that's squeezed into one beat |
+| `\|` | An optional check that this point is on a bar line |
+
+These can follow a step, a rest, a hold, a phrase or a group, with no space before them or their
+numbers. They apply from left to right, so `pallavi*3:8` plays it three times in eight beats.
+
+| Write | For |
+|-|-|
+| `5'`, `5_` | An octave up, or down |
+| `(1 2)*3` | Three times over |
+| `(1 2)@2`, `(1 2)@2/3` | At twice the speed, or at two thirds of it |
+| `(1 2 3):2`, `5:3/2`, `0:16 bars` | Squeezed or stretched to last that many beats, or bars |
 
 ## Sections
 
@@ -168,37 +178,51 @@ two ragas. To hold a note into the next section, fill this one, and begin the ne
     at Chase
     play - - 5
 
-That's one tied note, which keeps the pitch and spelling that it began with. If the `at` had to
-rest, the hold is a mistake, even with bar checks or more `at` lines between them.
+That's one tied note, which keeps the pitch and spelling that it began with. It works after any `at`
+for the very point that the player has reached. If the `at` had to rest, the hold is a mistake, even
+with bar checks or more `at` lines between them.
 
 A miscount is a mistake. An `at` can't name a section or a bar that isn't there, or a point that the
 player has passed, and a `play` line can't run past its section's end, even with rests. A bare step
 has to be in the scale of each section where it's played.
 
-## The shorthand
+## Options
 
-Put a space between items. A step, a rest or a hold lasts one beat until its speed is changed.
+With no file, the command reads the score from standard input.
 
-| Write | For |
+| Option | What it does |
 |-|-|
-| `1` to `7` | A step of the scale |
-| `b3`, `n3`, `#4`, `bb7`, `##4` | A step counted from the major scale, whatever yours is. `b3` is always a minor third. |
-| `0` | A rest |
-| `-` or `,` | Holding the note before it |
-| `pallavi` | A phrase that you've named |
-| `(1 2 3)` | A group |
-| `[1 2 3]` | A group that's squeezed into one beat |
-| `\|` | An optional check that this point is on a bar line |
+| `--player NAME`, `-p NAME` | Makes only this player's part. |
+| `--short` | Leaves out the fractions where notes share a beat equally. |
+| `--out FOLDER`, `-o FOLDER` | Saves each part in that folder as PLAYER.txt. A second `--out` is refused. |
 
-These can follow a step, a rest, a hold, a phrase or a group, with no space before them or their
-numbers. They apply from left to right, so `pallavi*3:8` plays it three times in eight beats.
+Repeat `--player` for several players. Each one's part is made once, in the score's order, and only
+their notes out of range are reported. If any name is unknown, nothing is made.
 
-| Write | For |
-|-|-|
-| `5'`, `5_` | An octave up, or down |
-| `(1 2)*3` | Three times over |
-| `(1 2)@2`, `(1 2)@2/3` | At twice the speed, or at two thirds of it |
-| `(1 2 3):2`, `5:3/2`, `0:16 bars` | Squeezed or stretched to last that many beats, or bars |
+`--short` makes a busy bar narrower. `[D3:1/2 A2:1/2]` becomes `[D3 A2]`, and the legend says just
+`Those in [ ] share one beat.` **A beat that's shared unequally keeps its fractions,** as in
+`[D6:2/3 C#6:1/3~]`, since a player would otherwise read it as equal. Nothing else changes, and a
+short part and a long one are saved under the same name, so either replaces the other.
+
+## Saving
+
+`--out` replaces a file only if it begins as the new part does: with exactly its first line, which
+has the player and the title, then an empty line, and then `Home:`. Lines may end in LF or CR LF. If
+anything else has the name of a part that's to be saved, it names that and saves nothing. **Lines
+that you add by hand to a saved part are lost when it's replaced.** **Two cues with the same title,
+or with none, can't be told apart,** so one replaces the other's parts: give each cue its own title.
+If saving fails midway, as on a full disk, the message says that the folder may have old and new
+parts mixed.
+
+After a save, each other part of this cue in the folder that no longer matches the score is named on
+standard error, in order of file name and before any range reports:
+
+    parts: tmp/session/Horn.txt no longer matches the score
+
+That's any file that saving would replace for some player under this title, even one who has been
+dropped or renamed, unless it's exactly what the score now gives, long or short, in LF or CR LF.
+Files that can't be read are passed over. It's only a warning: those files and the exit code don't
+change.
 
 ## When something's wrong
 
@@ -241,94 +265,47 @@ can still use up the memory. Then the command exits with 102, or the system stop
 
 ## What's proved, and what's tested
 
-The command reads the score, works out the music, and lays it out as text. The proofs cover the
-middle step and some of the last. Each says what one operation gives, if it finishes, so they don't
-rule out running out of memory. The jobs that feed those operations are under **Only tested**, below.
+In short, it's proved that once a melody has been read, its bars add up, its tied pieces total each
+note's length, its notes sound at the intended pitch, and every note out of range is found. It's only
+tested that the score is read as it was meant, that the page is laid out rightly, and that saving
+replaces only what it should.
 
-**Steps and phrases**
+**Proved.** Each proof says what one operation gives if it finishes, so none rules out running out of
+memory. `stet prove --list-claims` has the exact statements.
 
-- A step with an accidental is that far from the major scale's. A bare step is as the scale gives
-  it, and is refused if, and only if, the scale leaves it out.
-- Joining phrases, or a player's lines, keeps every note, rest, hold and bar check, in order and at
-  its exact length. A repeat is that many exact copies. An octave shift moves each note by whole
-  octaves, and changes nothing else.
-- Squeezing a phrase makes it last exactly the beats asked for, and keeps its proportions. A change
-  of speed divides each length exactly.
+- Steps have the pitches that the scale or their accidentals give. Joining, repeating, shifting,
+  squeezing and speeding up a phrase keep every note, in order and at its exact length.
+- Given how a line was measured, it's refused for its size just if it goes over a limit or runs past
+  its section's end. An `at`'s rest ends exactly where its bar begins.
+- A melody is refused for its timing just if a bar check is off a bar line, or a hold has nothing
+  before it or would lengthen an `at`'s rest. The first such mistake in it is the one reported.
+- All the parts have the same bars, and each bar adds up to its section's cycle. Adding up the tied
+  pieces gives back the melody, and then only silence. Gathering silent bars hides no note.
+- What a player reads sounds at the step's pitch above the home note of the section where the note
+  begins, and has the letter that the step calls for.
+- The notes that are found to be out of range are exactly those that sound outside it, each at its
+  bar and beat. A run that makes all the parts makes as many reports as there are such notes.
+- Each printed piece has its written pitch, a `!` just if it's out of range, and a `~` just if it's
+  tied. Less than a beat shows its exact fraction, unless the beat is printed short and shared equally.
+- Every part begins in the way that saving looks for. The search for stale parts only reads files,
+  and can't fail the run.
 
-**Limits and sections,** provided that each line was measured correctly, which is only tested
+**Checked on every run.** The program would stop if dividing by a common factor left something over,
+or if a melody outlasted the listed sections. With no sections, it's proved that every melody fits.
 
-- A line is refused as too large if, and only if, it takes the score over a limit.
-- Each section begins, in bars and in beats, exactly where those before it end.
-- A `play` line is refused as too long if, and only if, it runs past its section's end.
-- An `at` for a known section is refused if, and only if, there's no such bar or the player has
-  passed it. Otherwise its rest ends exactly where that bar begins.
+**Only tested.**
 
-**Bars and ties**
+- Reading the score is only tested, and so is which proved operation is applied to what. That includes
+  reading each line in its section's scale and cycle, turning bars into beats, and putting an `at`'s
+  rest into the melody.
+- So are measuring each line, adding up a player's lines, and how soon a huge score is refused.
+- So are choosing the key with the fewest accidentals, and the sheet's layout: its settings, sections,
+  brackets, bar numbers, counts of silent bars, fractions in lowest terms, and whether it's short.
+- So are the messages, with their lines, columns and pitches, the exit codes, `--player`, which files
+  saving replaces, and which it names as stale.
 
-- A melody is refused for its timing if, and only if, a bar check is off a bar line, or a hold has
-  nothing before it or would lengthen the rest that an `at` added. The first such mistake in that
-  melody is the one that's reported.
-- Every bar has the beats of its own section's cycle, and each beat adds up exactly.
-- All the parts have the same bars, and reach each section at the same one.
-- A score with no sections has as many bars as its longest melody needs, so **no melody outlasts the
-  last bar.** With sections that isn't proved, but it's checked on every run.
-- Adding up the tied pieces gives back the player's melody: the same notes and silences, in order
-  and at their exact lengths, and then only silence.
-- Gathering silent bars into one line skips no bar, takes none twice and hides no note. The count
-  and the bar numbers that are printed on that line are only tested.
-
-**Pitches and ranges**
-
-- What a player reads sounds, on that instrument, at the step's pitch above its section's home note.
-  It has the letter that the step calls for, counting from the part's home note.
-- A part's home note keeps the arranger's spelling if the instrument doesn't transpose, or does so
-  only by octaves. Otherwise it's within one letter of where the transposition puts it, and is never
-  E#, B#, Cb, Fb or a note with several sharps or flats, unless all three choices are like that.
-- The notes that are found to be out of range are exactly those that sound outside it, whether the
-  range was given as sounding or `written`. Each is rightly called above or below, and has the bar,
-  beat and part of a beat where it begins.
-
-**Printed notes and reports**
-
-- Each printed piece of a note begins with its written pitch. It has a `!` if, and only if, it's out
-  of range, and a `~` if, and only if, it's tied. All of that holds with or without `--short`.
-- A piece that's shorter than a beat shows its exact fraction. The one exception is a beat that's
-  printed short and is shared equally, which shows none.
-- A run that makes all the parts makes as many range reports as there are notes out of range. After
-  the place in the score, a report gives the player, and the bar and beat, counted from 1.
-- Looking for parts that no longer match only reads files, and no error there fails the run. Which
-  files it names is only tested.
-
-**Checked on every run:** that dividing by a common factor leaves nothing over, as lengths are
-joined or printed, and, in a score with sections, that no melody outlasts the last bar. The program
-would stop if either failed.
-
-**Only tested**
-
-- Reading the score: its lines, comments, brackets, suffixes, numbers, pitches, phrase names and
-  sections, and so which of the proved operations is applied to what. That includes turning a length
-  in bars into beats, and putting an `at`'s rest into the melody, marked as one that can't be held.
-- Giving each note the home, scale and cycle of the section where it begins, and checking the steps
-  of a named phrase against that scale.
-- Measuring each line, adding up a player's lines to hold against the limits, and how soon a score
-  that's too large is refused.
-- Choosing, among the spellings of a key that are left, the one with the fewest accidentals, and
-  printing fractions in lowest terms.
-- Laying the pieces out on the sheet, with its heading, sections, changes of setting, brackets, bar
-  numbers and counts of silent bars. So it's only tested that a whole short part matches the long
-  one bar for bar, and that beats are printed short when `--short` is given, and only then.
-- That each range report is printed, with the right line, column and pitch.
-- The other messages, the exit codes, `--player` and saving, including that a part never replaces
-  the score or any other file that doesn't begin as that part does.
-
-The main test makes up thousands of scores, and runs the command on each. They have any scale, up
-to three players of unequal length, several `play` lines, named phrases, lengths in bars, bar checks,
-both kinds of range, comments and any line endings. Half have up to five sections, with entries,
-changes of setting and miscounts. It reads each printed part back as its player would, and compares
-the notes, their spellings and times, the range reports, any mistake and the exit code with what the
-shorthand meant. src/composer.tests writes the scores, and src/sight_reading.tests reads the parts.
-Other tests fill those with no sections up to each limit, and then just past it. Another runs such
-scores with `--short`, puts back the fractions that a player would assume, and expects the long parts,
-with the same reports and exit code, and another puts a `//` anywhere in them. Saving is tried over
-parts with slips in their first lines, and through made-up histories of edits to a score and its
-folder.
+The main test, in src/made_up_scores.tests, makes up thousands of scores and runs the command on each.
+It reads each part back as its player would, and compares that with what the shorthand meant. Other
+tests fill such scores up to each limit, print them short, and save through made-up histories of
+edits. The scripts in test/ give the built command real files and the largest scores. To check it
+all, run `stet prove --thorough`, and then `stet test --thorough --scripts`.
