@@ -47,10 +47,6 @@ pub type Form {
 pub fn Form.new() -> Form { Form { sections: [], bars: Nat.zero(), beats: Nat.zero() } }
 
 pub fn Form.add(edit self, name: Text, settings: Settings, bars: Nat) {
-  @push(name, settings, bars)
-}
-
-fn Form.push(edit self, name: Text?, settings: Settings, bars: Nat) {
   claim @sections
     == old @sections
       + [Section { name, settings, bars, bars_before: old @bars, beats_before: old @beats }]
@@ -61,9 +57,15 @@ fn Form.push(edit self, name: Text?, settings: Settings, bars: Nat) {
 }
 
 pub fn Form.without_sections(settings: Settings, bars: Nat) -> Form {
-  var form = Form.new()
-  form.push(none, settings, bars)
-  form
+  whole_piece = Section {
+    name: none,
+    settings,
+    bars,
+    bars_before: Nat.zero(),
+    beats_before: Nat.zero(),
+  }
+
+  Form { sections: [whole_piece], bars, beats: bars.mul(settings.cycle.beats) }
 }
 
 // Its home note is that of the section where it begins, even if it's held into another.
@@ -129,7 +131,12 @@ pub spec fn Form.section_of_note(self, ticks: Int, ticks_per_beat: Positive) -> 
   Size(@section_at(ticks, ticks_per_beat) else 0)
 }
 
-// Finds that section by going on from one that's no later, such as that of the note before.
+pub proof fn sections_never_go_back(form: Form, ticks: Int, later: Int, ticks_per_beat: Positive) {
+  require ticks <= later
+  claim form.section_of_note(ticks, ticks_per_beat) <= form.section_of_note(later, ticks_per_beat)
+}
+
+// Finds a note's section by going on from one that's no later, such as that of the note before.
 pub fn Form.find_section_from(self, earlier: Size, ticks: Nat, ticks_per_beat: Positive) -> Size {
   proved require earlier <= @section_of_note(ticks.value(), ticks_per_beat)
   claim result == @section_of_note(ticks.value(), ticks_per_beat)

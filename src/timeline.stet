@@ -1,7 +1,7 @@
 // Lays a player's melody out in time, as the notes and silences that are heard.
 import big { Nat }
 import ./bars { Heard, Sound, intended, total_ticks }
-import ./form { Form, Note }
+import ./form { Form, Note, sections_never_go_back }
 import ./fraction { Positive }
 import ./phrase { Event, Phrase }
 import ./source { Mistake, Place }
@@ -96,6 +96,9 @@ pub fn Timeline.new(melody: Phrase, form: Form) -> Timeline {
     invariant every earlier in 0..at { not is_mistimed(melody, earlier, form) }
     invariant follows_gap == ends_in_gap(melody.events[..at])
     invariant section <= form.section_of_note(timeline.ticks.value(), melody.ticks_per_beat)
+
+    spec start = timeline.ticks.value()
+    proof sections_never_go_back(form, start, start + event.ticks.value(), melody.ticks_per_beat)
 
     match event.sign {
       :note(degree) => {
