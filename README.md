@@ -6,7 +6,7 @@ for each player, transposed for the instrument, with rests, ties and counts of s
 are exact fractions, however deeply the changes of speed nest.
 
 The arithmetic of lengths, bars, ties, pitches and ranges is proved. Reading the score, laying out
-the page and saving files are only tested. [The last section](#whats-proved-and-whats-tested) says more.
+the page and saving files are only tested. The last section below says more.
 
 ## Making a part
 
@@ -274,13 +274,14 @@ replaces only what it should.
 memory. `stet prove --list-claims` has the exact statements.
 
 - Steps have the pitches that the scale or their accidentals give. Joining, repeating, shifting,
-  squeezing and speeding up a phrase keep every note, in order and at its exact length.
+  squeezing and speeding up a phrase keep every note in order, and give each its exact length.
 - Given how a line was measured, it's refused for its size just if it goes over a limit or runs past
   its section's end. An `at`'s rest ends exactly where its bar begins.
 - A melody is refused for its timing just if a bar check is off a bar line, or a hold has nothing
   before it or would lengthen an `at`'s rest. The first such mistake in it is the one reported.
 - All the parts have the same bars, and each bar adds up to its section's cycle. Adding up the tied
-  pieces gives back the melody, and then only silence. Gathering silent bars hides no note.
+  pieces gives back the melody, and then only silence. Gathering silent bars skips none, and hides no
+  note.
 - What a player reads sounds at the step's pitch above the home note of the section where the note
   begins, and has the letter that the step calls for.
 - The notes that are found to be out of range are exactly those that sound outside it, each at its

@@ -95,6 +95,8 @@ pub fn Timeline.new(melody: Phrase, form: Form) -> Timeline {
     invariant timeline.ticks.value() == phrase.total_ticks(melody.events[..at])
     invariant every earlier in 0..at { not is_mistimed(melody, earlier, form) }
     invariant follows_gap == ends_in_gap(melody.events[..at])
+
+    // The last note's section is never past the next note's, so the search can go on from there.
     invariant section <= form.section_of_note(timeline.ticks.value(), melody.ticks_per_beat)
 
     spec start = timeline.ticks.value()
